@@ -1,0 +1,65 @@
+import ./sheet
+
+const small = Screen { columns: 3, rows: 2, extra_columns: 1, extra_rows: 1 }
+
+// The letters a, b and ñ are the tiles 1, 2 and 3.
+fn Writer.queue(edit self, due: Int, write: Write, now: Cycle = 0) {
+  font = sheet.parse("cell 2 2\ndraw a b ñ\n#. .# ##\n.. .. ..") catch _ { panic("bad sheet") }
+  @add(due, write, now, small, font)
+}
+
+fn at(row: Int, column: Int) -> Place { Place { row, column } }
+
+test "a text waits for its time, and then takes a cycle for each letter" {
+  var writer = Writer {}, memory = Memory.new(small)
+  writer.queue(5, :text(at(1, 2), "ñb"))
+  expect not writer.step(edit memory, 4) and memory == Memory.new(small)
+  expect writer.step(edit memory, 5) and memory.rows[1].letters == [0, 0, 3, 0]
+  expect writer.step(edit memory, 9) and memory.rows[1].letters == [0, 0, 3, 2]
+  expect not writer.step(edit memory, 10) and writer.pending() == 0
+}
+
+test "writes land in order of time, and ties in the order that they were given" {
+  var writer = Writer {}, memory = Memory.new(small)
+  writer.queue(1, :text(at(0, 0), "aa"))
+  writer.queue(1, :text(at(0, 1), "b"))
+  writer.queue(0, :text(at(0, 0), "ñññ"))
+  for now in 0..6 { expect writer.step(edit memory, now) }
+  expect memory.rows[0].letters == [1, 2, 3, 0]
+}
+
+test "links, the cursor and the scroll take one cycle each, and an empty text takes none" {
+  var writer = Writer {}, memory = Memory.new(small)
+  scroll = Scroll { top: 2, down: 1, right: 2 }
+  writer.queue(0, :link(2, 0))
+  writer.queue(0, :text(at(0, 0), ""))
+  writer.queue(0, :link(0, none))
+  writer.queue(0, :cursor(at(2, 3)))
+  writer.queue(0, :scroll(scroll))
+  for now in 0..5 { expect writer.step(edit memory, now) == (now < 4) }
+  expect memory.rows.map(row => row.next) == [none, 2, 0]
+  expect memory.cursor == at(2, 3) and memory.scroll == scroll
+}
+
+test "a write that can't land is refused whole" {
+  var writer = Writer {}
+  expect writer.queue(6, :cursor(none), now: 7) fails :in_the_past(6)
+  expect writer.queue(0, :text(at(0, 0), "abc")) fails :no_glyph('c')
+  for column in [-1, 3, Int.max_value()] {
+    expect writer.queue(0, :text(at(0, column), "ab")) fails :outside_row(_)
+  }
+
+  expect writer.queue(0, :cursor(at(0, 4))) fails :outside_row(_)
+  for row in [-1, 3] {
+    expect writer.queue(0, :text(at(row, 0), "a")) fails :no_such_row(_)
+    expect writer.queue(0, :link(row, 0)) fails :no_such_row(_)
+    expect writer.queue(0, :link(0, row)) fails :no_such_row(_)
+    expect writer.queue(0, :scroll(Scroll { top: row })) fails :no_such_row(_)
+  }
+
+  for (down, right) in [(-1, 0), (2, 0), (0, -1), (0, 3)] {
+    expect writer.queue(0, :scroll(Scroll { down, right })) fails :scroll_out_of_range(_)
+  }
+
+  expect writer.pending() == 0
+}

@@ -19,6 +19,8 @@ pub type Shaper {
   longest: Match? = none,
 }
 
+pub fn Shaper.new() -> Shaper { Shaper {} }
+
 // Runs one cycle on a row whose first cells have been fetched. cursor is the cursor's column, if
 // it's in this row.
 pub fn Shaper.step(

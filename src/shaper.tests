@@ -23,7 +23,7 @@ fn shaped(joins: [Str], text: Str, cursor: Size? = none) -> Text {
   }
 
   automaton = Automaton.new(font)
-  var cells = tiles_of(font, text), shaper = Shaper {}
+  var cells = tiles_of(font, text), shaper = Shaper.new()
   while shaper.settled < text.size { shaper.step(automaton, edit cells, text.size, cursor) }
   cells.map(tile => names[tile]).join("")
 }
@@ -58,7 +58,7 @@ test "the cursor splits a join, and what's left on each side joins again" {
 test "the shaper waits for a letter that could make a longer join" {
   font = font_of("fi", ["ff", "ffi"])
   automaton = Automaton.new(font)
-  var cells = tiles_of(font, "ff "), shaper = Shaper {}
+  var cells = tiles_of(font, "ff "), shaper = Shaper.new()
   for _ in 0..9 { shaper.step(automaton, edit cells, 2, none) }
   expect shaper.settled == 0
 

@@ -1,20 +1,41 @@
-// A text console that chooses joined letter shapes as the beam passes.
+// A text console that chooses joined letter shapes as the beam passes. Make a Font, give it to a
+// Display, queue writes for the cycles in which they should happen, and take frames.
 
 pub module
 
+import ./src/display
 import ./src/font
+import ./src/frame
+import ./src/screen
 import ./src/sheet
+import ./src/writer
 
-pub type CellHeight = font.CellHeight
-
-pub type CellWidth = font.CellWidth
-
+// The typeface.
+pub type Font = font.Font
 pub type Cell = font.Cell
+pub type CellWidth = font.CellWidth
+pub type CellHeight = font.CellHeight
 pub type Glyph = font.Glyph
 pub type Join = font.Join
-pub type Font = font.Font
 pub type FontError = font.FontError
 pub type SheetError = sheet.SheetError
+
+// The console.
+pub type Display = display.Display
+pub type Screen = screen.Screen
+pub type Count = screen.Count
+pub type Extent = screen.Extent
+pub type Cycle = screen.Cycle
+
+// What's written to it.
+pub type Write = writer.Write
+pub type Place = writer.Place
+pub type Scroll = writer.Scroll
+pub type WriteError = writer.WriteError
+
+// What it puts out.
+pub type Frame = frame.Frame
+pub type LateRow = frame.LateRow
 
 // Reads a font from a text in which its bitmaps are drawn. README.md shows the format.
 pub fn parse_font(text: Str) -> Font fails SheetError | FontError { sheet.parse(text) }

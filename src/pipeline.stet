@@ -13,7 +13,7 @@ import ./writer { Memory, Place }
 internal data RowBuffer { cells: List<Tile>, cursor: Size? = none }
 
 // How far a row got. row is its place in memory, or none if the link to it hadn't been read.
-pub data Progress { row: Int?, fetched: Size, shaped: Size }
+internal data Progress { row: Int?, fetched: Size, shaped: Size }
 
 // What the beam finds when it comes to a row of the screen.
 internal type Arrival = ready | past_last_row | late(Progress)

@@ -64,6 +64,8 @@ internal type Writer {
   progress: Size = 0,
 }
 
+internal fn Writer.new() -> Writer { Writer {} }
+
 // Queues a write, or refuses it and changes nothing. A text that has been begun stays the first
 // job, since it was due before now and nothing can be added for then.
 internal fn Writer.add(edit self, due: Int, write: Write, now: Cycle, screen: Screen, font: Font) {

@@ -1,0 +1,188 @@
+// A slow, plain console, to compare the real one with. It keeps text as characters, finds joins by
+// comparing letters, looks up each dot by itself and runs every cycle. It calls none of the
+// package.
+
+import ligatron { Cell, Glyph, Join, LateRow, Place, Screen, Scroll, Write }
+
+pub data Typeface { cell: Cell, glyphs: List<Glyph>, joins: List<Join> }
+pub data Timed { at: Int, write: Write }
+pub data Picture { bitmap: List<Text>, late_rows: List<LateRow> }
+
+// The joins that have `letters` as their beginning.
+fn Typeface.joins_from(self, letters: [Char]) -> List<Join> {
+  @joins.filter(join => join.letters.char_list().first_items(letters.size) == letters)
+}
+
+// The bitmap that's drawn from this column on, if no earlier join covers it.
+fn Typeface.shape_at(self, letters: [Char], column: Int, cursor: Int?) -> List<Text> {
+  for end in reverse column + 2..letters.size + 1 {
+    if cursor is some(at) and column <= at < end { continue }
+    for join in @joins {
+      if join.letters.char_list() == letters[column..end] { return join.bitmap }
+    }
+  }
+
+  glyph = @glyphs.first_where(each => each.letter == letters[column])
+  glyph?.bitmap else List.filled(@cell.height, ".".repeat(@cell.width))
+}
+
+pub fn Typeface.draw_row(self, letters: [Char], cursor: Int?) -> List<Text> {
+  var lines: List<Text> = List.filled(@cell.height, "")
+  while lines[0].size < letters.size * @cell.width {
+    column = lines[0].size / @cell.width
+    for y, dots in @shape_at(letters, column, cursor) {
+      for dot in dots.bytes {
+        lines[y].push(if (dot == '#') != (cursor == column) { '#' } else { '.' })
+      }
+    }
+  }
+
+  lines
+}
+
+// A row of the screen whose link has been read. times has the cycle in which each letter came.
+data Fetch { row: Int, next: Int?, cursor: Int?, letters: List<Char> = [], times: List<Int> = [] }
+
+// How many cells are shaped before cycle `end`. For each shape, the shaper spends a cycle on every
+// letter that could still be in a join, and one more. It can't see a letter until it has come.
+fn Typeface.shaped_before(self, fetch: Fetch, length: Int, end: Int) -> Int {
+  var column = 0, time = 0
+  while column < length {
+    for look in column..=length {
+      if look < length { time = max(time, fetch.times.get(look) else end) }
+      time += 1
+      if time >= end { return column }
+      if look == length or fetch.cursor == look { break }
+      if @joins_from(fetch.letters[column..look + 1]).is_empty() { break }
+    }
+
+    column += @shape_at(fetch.letters, column, fetch.cursor)[0].size / @cell.width
+  }
+
+  length
+}
+
+pub type Model {
+  face: Typeface,
+  screen: Screen,
+  words: List<Timed>,
+  letters: List<List<Char>>,
+  links: List<Int?>,
+  cursor: Place? = none,
+  scroll: Scroll = Scroll {},
+  frame: Int = 0,
+  now: Int = 0,
+}
+
+pub fn Model.new(face: Typeface, screen: Screen) -> Model {
+  count = screen.rows + screen.extra_rows
+  letters = List.filled(count, List.filled(screen.columns + screen.extra_columns, Char(' ')))
+  links: List<Int?> = List.filled_by(count, row => if row == count - 1 { none } else { row + 1 })
+  Model { face, screen, words: [], letters, links }
+}
+
+pub fn Model.write(edit self, at: Int, write: Write) {
+  if write is :text(place, text) {
+    for offset, letter in text.char_list() {
+      @words.push(Timed {
+        at,
+        write: :text(Place { ..place, column: place.column + offset }, "{letter}"),
+      })
+    }
+  } else {
+    @words.push(Timed { at, write })
+  }
+
+  @words.sort_by(word => word.at)
+}
+
+fn Model.land_word(edit self) {
+  match @words.remove(0).write {
+    :text(place, text) => @letters[place.row][place.column] = text.char_list()[0]
+    :link(row, next) => @links[row] = next
+    :cursor(place) => @cursor = place
+    :scroll(scroll) => @scroll = scroll
+  }
+}
+
+pub fn Model.next_frame(edit self) -> Picture {
+  Cell { width, height } = @face.cell
+  length = @screen.columns + @screen.extra_columns
+  line_cycles = @screen.columns + 1 + @screen.line_gap
+  var picture = Picture { bitmap: [], late_rows: [] }
+  var is_latched = false, scroll = @scroll, cursor = @cursor
+  var fetches = List<Fetch>(), drawn = List<List<Text>>()
+
+  for y in -@screen.blank_lines..@screen.rows * height {
+    for cycle in 0..line_cycles {
+      is_free = y < 0 or cycle > @screen.columns
+      is_writing = is_free and @words.first() is some(word) and word.at <= @now
+      if not is_latched and not is_writing {
+        (is_latched, scroll, cursor) = (true, @scroll, @cursor)
+      }
+
+      upcoming: Int? = if fetches.last() is some(last) { last.next } else { scroll.top }
+
+      if y >= 0 and cycle == 0 {
+        screen_row = (y + scroll.down) / height
+        if screen_row == drawn.size {
+          var lines = List.filled(height, ".".repeat(length * width))
+          late = LateRow {
+            frame: @frame,
+            screen_row,
+            row: none,
+            deadline: @now,
+            fetched: 0,
+            shaped: 0,
+          }
+
+          if fetches.get(screen_row) is some(fetch) {
+            shaped = @face.shaped_before(fetch, length, @now)
+            if shaped == length {
+              lines = @face.draw_row(fetch.letters, fetch.cursor)
+            } else {
+              picture.late_rows.push(LateRow {
+                ..late,
+                row: fetch.row,
+                fetched: fetch.letters.size,
+                shaped,
+              })
+            }
+          } else if upcoming is not none {
+            picture.late_rows.push(
+              if screen_row == fetches.size { LateRow { ..late, row: upcoming } } else { late }
+            )
+          }
+
+          drawn.push(lines)
+        }
+
+        line = drawn[screen_row][(y + scroll.down) % height]
+        picture.bitmap.push(line[scroll.right..scroll.right + @screen.columns * width])
+      }
+
+      // In a free cycle, the shifter has finished with every row that ends on or above this line.
+      finished = if y < 0 { 0 } else { (y + 1 + scroll.down) / height }
+      if is_writing {
+        @land_word()
+      } else if is_free {
+        if fetches.size > drawn.size
+            and edit fetches.last() is some(fetch)
+            and @face.shaped_before(fetch, length, @now) < length {
+          if fetch.letters.size < length {
+            fetch.letters.push(@letters[fetch.row][fetch.letters.size])
+            fetch.times.push(@now)
+          }
+        } else if upcoming is some(row) and fetches.size < finished + 2 {
+          column: Int? = if cursor?.row == row { cursor?.column } else { none }
+          fetches.push(Fetch { row, next: @links[row], cursor: column })
+        }
+      }
+
+      @now += 1
+    }
+  }
+
+  @frame += 1
+  picture
+}

@@ -1,0 +1,148 @@
+// The rules in NOTES.md, as the designer would check them: by looking at frames.
+
+import ligatron { Cell, Display, Glyph, Join, Place, Screen, Scroll }
+import random { Rng }
+import ./model { Typeface }
+import ./samples { any_place, any_screen, any_text, any_typeface, display_of }
+
+// The same screen, with so much time that no row can be late.
+fn unhurried(screen: Screen) -> Screen { Screen { ..screen, line_gap: 60, blank_lines: 4 } }
+
+// A screen that shows all of another's memory at once.
+fn whole(screen: Screen) -> Screen {
+  unhurried(Screen { columns: screen.row_length(), rows: screen.memory_rows() })
+}
+
+fn any_page(edit rng: Rng, screen: Screen) -> List<Text> {
+  List.filled_by(screen.memory_rows(), _ => any_text(edit rng, screen.row_length()))
+}
+
+fn showing(face: Typeface, screen: Screen, page: [Text]) -> Display {
+  var display = display_of(face, screen)
+  for row, text in page { display.write(0, :text(Place { row, column: 0 }, text)) }
+  display
+}
+
+// Dots outside the bitmap are dark.
+fn crop(bitmap: [Text], left: Int, top: Int, width: Int, height: Int) -> List<Text> {
+  List.filled_by(height, y => {
+    if bitmap.get(top + y) is some(line) { line[left..left + width] } else { ".".repeat(width) }
+  })
+}
+
+fn inverted(bitmap: [Text]) -> List<Text> {
+  bitmap.map(line => line.replace("#", "o").replace(".", "#").replace("o", "."))
+}
+
+// A shape's dots spell its number and the number of each of its cells, so no two cells look alike.
+fn numbered(shape: Int, cells: Int) -> List<Text> {
+  parts = List.filled_by(cells, part => (shape * 4 + part).to_radix(2, 6))
+  [parts.join("").replace("1", "#").replace("0", ".")]
+}
+
+test "every small row gets its longest joins, with every set of joins and every cursor" {
+  set_time_limit(120s)
+  glyphs = [
+    Glyph { letter: 'a', bitmap: numbered(1, 1) },
+    Glyph { letter: 'b', bitmap: numbered(2, 1) },
+  ]
+  names: List<Text> = ["aa", "ab", "ba", "aab", "bab", "abab"]
+  page = List.filled_by(32, n => n.to_radix(2, 5).replace("0", "a").replace("1", "b"))
+  for chosen in 0..1 << names.size {
+    var face = Typeface { cell: Cell { width: 6, height: 1 }, glyphs, joins: [] }
+    for n, letters in names {
+      if (chosen >> n) & 1 == 1 {
+        face.joins.push(Join { letters, bitmap: numbered(3 + n, letters.size) })
+      }
+    }
+
+    var display = display_of(face, unhurried(Screen { columns: 5, rows: 1 }))
+    for text in page {
+      display.write(display.now, :text(Place { row: 0, column: 0 }, text))
+      for column in 0..=5 {
+        display.write(
+          display.now,
+          :cursor(if column < 5 { Place { row: 0, column } } else { none }),
+        )
+        expect display.next_frame().bitmap() == face.draw_row(text.char_list(), column)
+      }
+    }
+  }
+}
+
+test "each row looks just as it would if it were alone" (seed: u32) {
+  var rng = random.new(seed)
+  face = any_typeface(edit rng)
+  screen = whole(any_screen(edit rng))
+  page = any_page(edit rng, screen)
+  var together = showing(face, screen, page), apart = List<Text>()
+  for text in page {
+    var alone = showing(face, Screen { ..screen, rows: 1 }, [text])
+    apart.append(alone.next_frame().bitmap())
+  }
+
+  expect together.next_frame().bitmap() == apart
+}
+
+test "the cursor's cell always shows its own letter, inverted" (seed: u32) {
+  var rng = random.new(seed)
+  face = any_typeface(edit rng)
+  Cell { width, height } = face.cell
+  screen = whole(any_screen(edit rng))
+  page = any_page(edit rng, screen)
+  var joined = showing(face, screen, page)
+  var plain = showing(Typeface { ..face, joins: [] }, screen, page)
+  letters = plain.next_frame().bitmap()
+  for row in 0..screen.rows {
+    for column in 0..screen.columns {
+      joined.write(joined.now, :cursor(Place { row, column }))
+      seen = crop(joined.next_frame().bitmap(), column * width, row * height, width, height)
+      expect seen == inverted(crop(letters, column * width, row * height, width, height))
+    }
+  }
+}
+
+test "a scrolled screen is a window on one unchanging picture" (seed: u32) {
+  var rng = random.new(seed)
+  face = any_typeface(edit rng)
+  screen = unhurried(any_screen(edit rng))
+  page = any_page(edit rng, screen)
+  cursor = any_place(edit rng, screen)
+  var all = showing(face, whole(screen), page), window = showing(face, screen, page)
+  all.write(0, :cursor(cursor))
+  window.write(0, :cursor(cursor))
+  picture = all.next_frame().bitmap()
+  for y in 0..picture.size {
+    right = rng.between(0, screen.extra_columns * face.cell.width)
+    scroll = Scroll { top: y / face.cell.height, down: y % face.cell.height, right }
+    window.write(window.now, :scroll(scroll))
+    expect window.next_frame().bitmap() == crop(picture, right, y, window.width(), window.height())
+  }
+}
+
+test "however busy the writer is, a row is either right, or blank and reported" (seed: u32) {
+  var rng = random.new(seed)
+  face = any_typeface(edit rng)
+  screen = Screen { ..any_screen(edit rng), line_gap: rng.between(1, 12) }
+  page = any_page(edit rng, screen)
+  scroll = Scroll { down: rng.below(face.cell.height) }
+  var calm = showing(face, unhurried(screen), page), busy = showing(face, screen, page)
+  calm.write(0, :scroll(scroll))
+  busy.write(0, :scroll(scroll))
+  while busy.pending_writes() > 0 { _ = busy.next_frame() }
+
+  // These writes take cycles, but change nothing.
+  for _ in 0..rng.below(12) {
+    busy.write(
+      busy.now + rng.below(busy.frame_start(1)),
+      :text(Place { row: 0, column: 0 }, page[0]),
+    )
+  }
+
+  expected = calm.next_frame().bitmap()
+  frame = busy.next_frame()
+  for y, line in frame.bitmap() {
+    is_late = frame.late_rows.any(late => late.screen_row == (y + scroll.down) / face.cell.height)
+    expect line == if is_late { ".".repeat(frame.width) } else { expected[y] }
+  }
+}

@@ -108,14 +108,25 @@ fn Display.report(self, screen_row: Size, progress: Progress) -> LateRow {
 
 // While the shifter has the memory, only the shaper can work.
 fn Display.run_shifter_cycles(edit self) {
-  for _ in 0..@screen.shifter_cycles() { @pipeline.step(@memory, false) }
+  @pipeline.run(@memory, @screen.shifter_cycles(), has_memory: false)
   @now += @screen.shifter_cycles()
 }
 
+// The writer takes a cycle if a write is due. The fetch unit gets all of those before that at once.
 fn Display.run_free_cycles(edit self, count: Size) {
-  for _ in 0..count {
-    is_taken = @writer.step(edit @memory, @now)
-    @pipeline.step(@memory, not is_taken)
-    @now += 1
+  end = @now + count
+  while @now < end {
+    decreases end - @now
+
+    start = @now
+    due = @writer.next_due() else end
+    if due > start {
+      @now = min(due, end)
+    } else {
+      @now += 1
+      _ = @writer.step(edit @memory, start)
+    }
+
+    @pipeline.run(@memory, @now - start, has_memory: due > start)
   }
 }

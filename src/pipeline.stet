@@ -51,31 +51,61 @@ internal fn Pipeline.start_frame(edit self, top: Int, cursor: Place?, screen_row
   @start_row(0, top)
 }
 
-internal fn Pipeline.is_busy(self) -> Bool { @row is not none and @screen_row < @open }
+// Runs some cycles, in all or none of which the fetch unit has the memory. It returns as soon as
+// there's nothing more to do in them.
+internal fn Pipeline.run(edit self, memory: Memory, cycles: Size, has_memory: Bool) {
+  var left = cycles
+  while left > 0 and @screen_row < @open and @row is some(row) {
+    decreases left
 
-// Runs one cycle. The shaper only sees the letters that were fetched in earlier cycles.
-internal fn Pipeline.step(edit self, memory: Memory, has_memory: Bool) {
-  row = @row else return
-  if @screen_row >= @open { return }
-  edit buffer = @buffers[@screen_row % 2]
-
-  match @link {
-    :unread => if has_memory {
-      next = memory.rows[row].next
-      @link = :leads_to(next)
-      buffer.cursor = if @cursor is some(place) and place.row == row { place.column } else { none }
-      if @screen_row < @reached { @start_row(@screen_row + 1, next) }
-    }
-    :leads_to(next) => {
-      @shaper.step(@automaton, edit buffer.cells, @fetched, buffer.cursor)
-      if @shaper.settled == buffer.cells.size {
+    match @link {
+      :unread => {
+        if not has_memory { return }
+        @read_link(memory, row)
+        left -= 1
+      }
+      :leads_to(next) => {
+        used = @fill(memory.rows[row].letters, left, has_memory) else return
         @start_row(@screen_row + 1, next)
-      } else if has_memory and @fetched < buffer.cells.size {
-        buffer.cells[@fetched] = memory.rows[row].letters[@fetched]
-        @fetched += 1
+        left -= used
       }
     }
   }
+}
+
+fn Pipeline.read_link(edit self, memory: Memory, row: Int) {
+  next = memory.rows[row].next
+  if @screen_row < @reached {
+    @start_row(@screen_row + 1, next)
+  } else {
+    @link = :leads_to(next)
+    edit buffer = @buffers[@screen_row % 2]
+    buffer.cursor = if @cursor is some(place) and place.row == row { place.column } else { none }
+  }
+}
+
+// Fetches and shapes side by side. If that finishes the row, returns how many cycles it took. The
+// shaper only sees the letters that were fetched in earlier cycles.
+fn Pipeline.fill(edit self, letters: [Tile], cycles: Size, has_memory: Bool) -> Size? {
+  edit buffer = @buffers[@screen_row % 2]
+  length = buffer.cells.size
+  before = @fetched
+
+  // Nothing is written during these cycles, so their letters can be copied at once.
+  after = if has_memory { min(before + cycles, length) } else { before }
+  buffer.cells[before..after].copy_from(letters[before..after])
+  @fetched = after
+
+  // A local copy stays in registers.
+  var shaper = @shaper
+  for cycle in 0..cycles {
+    if shaper.is_waiting(after, length) { break }
+    shaper.step(@automaton, edit buffer.cells, min(before + cycle, after), buffer.cursor)
+    if shaper.settled == length { return cycle + 1 }
+  }
+
+  @shaper = shaper
+  none
 }
 
 // The beam comes to the next row of the screen. This is that row's deadline.

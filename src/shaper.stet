@@ -21,9 +21,14 @@ pub type Shaper {
 
 pub fn Shaper.new() -> Shaper { Shaper {} }
 
+// Whether the next cell to look at has yet to be fetched.
+pub fn Shaper.is_waiting(self, fetched: Size, row_length: Size) -> Bool {
+  fetched <= @probe < row_length
+}
+
 // Runs one cycle on a row whose first cells have been fetched. cursor is the cursor's column, if
 // it's in this row.
-pub fn Shaper.step(
+pub inline fn Shaper.step(
   edit self,
   automaton: Automaton,
   edit cells: [Tile],
@@ -32,11 +37,11 @@ pub fn Shaper.step(
 ) {
   require @settled < cells.size, fetched <= cells.size
 
-  is_at_end = @probe == cells.size
-  if not is_at_end and @probe >= fetched { return }
+  if @is_waiting(fetched, cells.size) { return }
 
   // The row's end and the cursor both act as a letter that's in no join.
-  if not is_at_end and cursor != @probe and automaton.next(@state, cells[@probe]) is some(state) {
+  can_join = @probe < cells.size and cursor != @probe
+  if can_join and automaton.next(@state, cells[@probe]) is some(state) {
     @state = state
     @probe += 1
     if automaton.join_at(state) is some(first_tile) {
@@ -47,7 +52,7 @@ pub fn Shaper.step(
   }
 }
 
-fn Shaper.settle(edit self, edit cells: [Tile]) {
+inline fn Shaper.settle(edit self, edit cells: [Tile]) {
   var end = @settled + 1
   if @longest is some(join) {
     end = @settled + join.size

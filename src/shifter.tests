@@ -14,7 +14,7 @@ test "a line worked by hand" {
 test "every dot is in its place, at every cell width and every offset" (seed: u32) {
   var rng = random.new(seed)
   for width in 1..=32 {
-    columns = rng.between(1, 6)
+    columns = rng.between(1, 15)
     slices = List.filled_by(4, _ => u32(rng.below(1 << width)))
     cells = List.filled_by(columns + 1, _ => u32(rng.below(4)))
     cursor = rng.below(columns + 2)

@@ -51,6 +51,8 @@ pub fn Automaton.new(font: Font) -> Automaton {
 
 // Returns none if no join goes on with this letter.
 pub fn Automaton.next(self, state: State, letter: Tile) -> State? {
+  claim result == @step_from(state, letter)
+
   next = @steps[@entry(state, letter)]
   if next == start { none } else { next }
 }
@@ -66,4 +68,35 @@ fn Automaton.add_state(edit self) -> State {
   @steps.grow_by(@width, start)
   @joins.push(none)
   u32(@joins.size - 1)
+}
+
+// The shaper's claims use these definitions, which are never compiled.
+
+spec fn Automaton.step_from(self, state: State, letter: Tile) -> State? {
+  column = try @columns.get(letter)
+  next = try @steps.get(Int(state) * @width + column)
+  if next == start { none } else { next }
+}
+
+// Where the letters in from..to lead, if any join begins with them.
+pub spec fn Automaton.state_after(self, letters: [Tile], from: Int, to: Int) -> State? {
+  decreases to - from
+
+  if to <= from { return start }
+  @step_from(try @state_after(letters, from, to - 1), try letters.get(to - 1))
+}
+
+// The first tile of the join that has exactly the letters in from..to.
+pub spec fn Automaton.join_of(self, letters: [Tile], from: Int, to: Int) -> Tile? {
+  try @joins.get(try @state_after(letters, from, to))
+}
+
+// If no join begins with some letters, then none begins with those and more.
+pub proof fn dead_end(automaton: Automaton, letters: [Tile], from: Int, to: Int, further: Int) {
+  decreases further - to
+  claim if to <= further and automaton.state_after(letters, from, to) is none {
+    automaton.state_after(letters, from, further) is none
+  }
+
+  if to < further { dead_end(automaton, letters, from, to, further - 1) }
 }

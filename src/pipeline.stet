@@ -35,12 +35,12 @@ internal type Pipeline {
   row: Int? = none,
   link: Link = :unread,
   fetched: Size = 0,
-  shaper: Shaper = Shaper.new(),
+  shaper: Shaper,
 }
 
 internal fn Pipeline.new(take automaton: Automaton, row_length: Size) -> Pipeline {
   buffer = RowBuffer { cells: List.filled(row_length, space) }
-  Pipeline { automaton, buffers: [buffer, buffer] }
+  Pipeline { automaton, buffers: [buffer, buffer], shaper: Shaper.new(row_length, none) }
 }
 
 internal fn Pipeline.start_frame(edit self, top: Int, cursor: Place?, screen_rows: Size) {
@@ -81,6 +81,7 @@ fn Pipeline.read_link(edit self, memory: Memory, row: Int) {
     @link = :leads_to(next)
     edit buffer = @buffers[@screen_row % 2]
     buffer.cursor = if @cursor is some(place) and place.row == row { place.column } else { none }
+    @shaper = Shaper.new(buffer.cells.size, buffer.cursor)
   }
 }
 
@@ -99,8 +100,8 @@ fn Pipeline.fill(edit self, letters: [Tile], cycles: Size, has_memory: Bool) -> 
   // A local copy stays in registers.
   var shaper = @shaper
   for cycle in 0..cycles {
-    if shaper.is_waiting(after, length) { break }
-    shaper.step(@automaton, edit buffer.cells, min(before + cycle, after), buffer.cursor)
+    if shaper.is_waiting(after) { break }
+    shaper.step(@automaton, edit buffer.cells, min(before + cycle, after))
     if shaper.settled == length { return cycle + 1 }
   }
 
@@ -132,5 +133,5 @@ fn Pipeline.start_row(edit self, screen_row: Size, row: Int?) {
   @row = row
   @link = :unread
   @fetched = 0
-  @shaper = Shaper.new()
+  @shaper = Shaper.new(@buffers[0].cells.size, none)
 }

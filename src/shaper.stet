@@ -4,12 +4,17 @@
 // It looks at one cell in each cycle, for as long as some join could still match. Then it settles
 // the longest join that it passed, or else one plain letter, and goes back to the cell after that.
 
-import ./automaton { Automaton, State, start }
+import ./automaton { Automaton, State, dead_end, start }
 import ./font { Tile }
 
 data Match { first_tile: Tile, size: Size }
 
 pub type Shaper {
+  row_length: Size,
+
+  // The cursor's column, if it's in this row.
+  cursor: Size?,
+
   // The cells before this one have their final tiles.
   pub readonly settled: Size = 0,
 
@@ -18,29 +23,51 @@ pub type Shaper {
   state: State = start,
   longest: Match? = none,
 }
+  // A join lies within the letters that were looked at, which stop at the row's end and the cursor.
+  claim @settled <= @probe <= @row_length
+  claim if @longest is some(join) { 1 <= join.size <= @probe - @settled }
+  claim if @cursor is some(column) { not (@settled <= column < @probe) }
 
-pub fn Shaper.new() -> Shaper { Shaper {} }
+pub fn Shaper.new(row_length: Size, cursor: Size?) -> Shaper {
+  claim result.row_length == row_length and result.cursor == cursor and result.settled == 0
+  claim every automaton: Automaton, cells: List<Tile> { result.has_read(automaton, cells) }
 
-// Whether the next cell to look at has yet to be fetched.
-pub fn Shaper.is_waiting(self, fetched: Size, row_length: Size) -> Bool {
-  fetched <= @probe < row_length
+  Shaper { row_length, cursor }
 }
 
-// Runs one cycle on a row whose first cells have been fetched. cursor is the cursor's column, if
-// it's in this row.
-pub inline fn Shaper.step(
-  edit self,
-  automaton: Automaton,
-  edit cells: [Tile],
-  fetched: Size,
-  cursor: Size?,
-) {
-  require @settled < cells.size, fetched <= cells.size
+// Whether the next cell to look at has yet to be fetched.
+pub fn Shaper.is_waiting(self, fetched: Size) -> Bool { fetched <= @probe < @row_length }
 
-  if @is_waiting(fetched, cells.size) { return }
+// Runs one cycle on a row whose first cells have been fetched.
+pub inline fn Shaper.step(edit self, automaton: Automaton, edit cells: [Tile], fetched: Size) {
+  require cells.size == @row_length, @settled < @row_length
+
+  // Only the cells that it settles change, and never the one under the cursor.
+  claim old @settled <= @settled and @row_length == old @row_length and @cursor == old @cursor
+  claim every column in 0..cells.size {
+    if @cursor == column or not (old @settled <= column < @settled) {
+      cells[column] == (old cells)[column]
+    }
+  }
+
+  // The cursor's cell is settled by itself.
+  claim if @cursor is some(column) and old @settled <= column < @settled {
+    @settled == old @settled + 1
+  }
+
+  // Unless it has to wait, it gets on.
+  claim (old self).is_waiting(fetched) or @settled > old @settled or @probe > old @probe
+
+  // What it settles is the longest join that the automaton has for the letters there.
+  claim if (old self).has_read(automaton, old cells) {
+    @has_read(automaton, cells)
+      and (@settled == old @settled or (old self).is_longest(automaton, old cells, cells, @settled))
+  }
+
+  if @is_waiting(fetched) { return }
 
   // The row's end and the cursor both act as a letter that's in no join.
-  can_join = @probe < cells.size and cursor != @probe
+  can_join = @probe < @row_length and @cursor != @probe
   if can_join and automaton.next(@state, cells[@probe]) is some(state) {
     @state = state
     @probe += 1
@@ -48,16 +75,60 @@ pub inline fn Shaper.step(
       @longest = Match { first_tile, size: @probe - @settled }
     }
   } else {
+    prove every end in @probe + 1..=cells.size {
+      if automaton.state_after(cells, @settled, @probe + 1) is none {
+        automaton.state_after(cells, @settled, end) is none
+      }
+    } by {
+      dead_end(automaton, cells, @settled, @probe + 1, end)
+    }
+
     @settle(edit cells)
   }
 }
 
 inline fn Shaper.settle(edit self, edit cells: [Tile]) {
+  proved require @settled < @row_length
+
   var end = @settled + 1
   if @longest is some(join) {
     end = @settled + join.size
     for part in 0..join.size { cells[@settled + part] = u32(join.first_tile + part) }
   }
 
-  self = Shaper { settled: end, probe: end }
+  self = Shaper { ..self, settled: end, probe: end, state: start, longest: none }
+}
+
+// The claims above use these definitions, which are never compiled.
+
+// Whether state and longest are right for the letters that have been looked at.
+spec fn Shaper.has_read(self, automaton: Automaton, cells: [Tile]) -> Bool {
+  matched = @settled + (@longest?.size else 0)
+  automaton.state_after(cells, @settled, @probe) == @state
+    and (if @longest is some(join) {
+      automaton.join_of(cells, @settled, matched) == join.first_tile
+    })
+    and every end in matched + 1..=@probe { automaton.join_of(cells, @settled, end) is none }
+}
+
+// Whether the tiles from settled up to `end` are a whole join, or else one plain letter, and every
+// longer join that starts there would cover the cursor.
+spec fn Shaper.is_longest(
+  self,
+  automaton: Automaton,
+  letters: [Tile],
+  tiles: [Tile],
+  end: Int,
+) -> Bool {
+  is_drawn = match automaton.join_of(letters, @settled, end) {
+    some(first_tile) if @cursor != @settled => every at in @settled..end {
+      tiles.get(at) is some(tile) and tile == first_tile + at - @settled
+    }
+    else => end == @settled + 1 and tiles.get(@settled) == letters.get(@settled)
+  }
+
+  is_drawn and every further in end + 1..=letters.size {
+    automaton.join_of(letters, @settled, further) is none
+      or (@cursor is some(column) and @settled <= column < further)
+  }
 }

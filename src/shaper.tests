@@ -23,8 +23,8 @@ fn shaped(joins: [Str], text: Str, cursor: Size? = none) -> Text {
   }
 
   automaton = Automaton.new(font)
-  var cells = tiles_of(font, text), shaper = Shaper.new()
-  while shaper.settled < text.size { shaper.step(automaton, edit cells, text.size, cursor) }
+  var cells = tiles_of(font, text), shaper = Shaper.new(text.size, cursor)
+  while shaper.settled < text.size { shaper.step(automaton, edit cells, text.size) }
   cells.map(tile => names[tile]).join("")
 }
 
@@ -58,11 +58,11 @@ test "the cursor splits a join, and what's left on each side joins again" {
 test "the shaper waits for a letter that could make a longer join" {
   font = font_of("fi", ["ff", "ffi"])
   automaton = Automaton.new(font)
-  var cells = tiles_of(font, "ff "), shaper = Shaper.new()
-  for _ in 0..9 { shaper.step(automaton, edit cells, 2, none) }
+  var cells = tiles_of(font, "ff "), shaper = Shaper.new(3, none)
+  for _ in 0..9 { shaper.step(automaton, edit cells, 2) }
   expect shaper.settled == 0
 
   cells[2] = tiles_of(font, "i")[0]
-  for _ in 0..2 { shaper.step(automaton, edit cells, 3, none) }
+  for _ in 0..2 { shaper.step(automaton, edit cells, 3) }
   expect shaper.settled == 3 and cells[0] == font.rules[1].first_tile
 }

@@ -69,6 +69,8 @@ internal fn Writer.new() -> Writer { Writer {} }
 // Queues a write, or refuses it and changes nothing. A text that has been begun stays the first
 // job, since it was due before now and nothing can be added for then.
 internal fn Writer.add(edit self, due: Int, write: Write, now: Cycle, screen: Screen, font: Font) {
+  claim if fails { identical(self, old self) }
+
   if due < now { fail WriteError.in_the_past(due) }
   change = checked(write, screen, font)
   if change is :letters(_, []) { return }
@@ -83,6 +85,9 @@ internal fn Writer.next_due(self) -> Cycle? { @jobs.peek()?.due }
 
 // Offers the writer a cycle, and returns whether it took it.
 internal fn Writer.step(edit self, edit memory: Memory, now: Cycle) -> Bool {
+  claim result == ((old self).next_due() is some(due) and due <= now)
+  claim result or identical(memory, old memory)
+
   job = @jobs.peek() else return false
   if job.due > now { return false }
 

@@ -90,13 +90,3 @@ pub spec fn Automaton.state_after(self, letters: [Tile], from: Int, to: Int) -> 
 pub spec fn Automaton.join_of(self, letters: [Tile], from: Int, to: Int) -> Tile? {
   try @joins.get(try @state_after(letters, from, to))
 }
-
-// If no join begins with some letters, then none begins with those and more.
-pub proof fn dead_end(automaton: Automaton, letters: [Tile], from: Int, to: Int, further: Int) {
-  decreases further - to
-  claim if to <= further and automaton.state_after(letters, from, to) is none {
-    automaton.state_after(letters, from, further) is none
-  }
-
-  if to < further { dead_end(automaton, letters, from, to, further - 1) }
-}

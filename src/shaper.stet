@@ -4,7 +4,7 @@
 // It looks at one cell in each cycle, for as long as some join could still match. Then it settles
 // the longest join that it passed, or else one plain letter, and goes back to the cell after that.
 
-import ./automaton { Automaton, State, dead_end, start }
+import ./automaton { Automaton, State, start }
 import ./font { Tile }
 
 data Match { first_tile: Tile, size: Size }
@@ -75,12 +75,11 @@ pub inline fn Shaper.step(edit self, automaton: Automaton, edit cells: [Tile], f
       @longest = Match { first_tile, size: @probe - @settled }
     }
   } else {
+    // If no join begins with these letters, then none begins with these and more.
     prove every end in @probe + 1..=cells.size {
       if automaton.state_after(cells, @settled, @probe + 1) is none {
         automaton.state_after(cells, @settled, end) is none
       }
-    } by {
-      dead_end(automaton, cells, @settled, @probe + 1, end)
     }
 
     @settle(edit cells)

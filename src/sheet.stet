@@ -25,7 +25,7 @@ SheetError is Shown {
 }
 
 pub fn parse(sheet: Str) -> Font fails SheetError | FontError {
-  lines = sheet.lines()
+  lines = sheet.trim_prefix("\u{feff}").lines()  // Some editors begin with a byte order mark.
   var at = skip_comments(lines, 0)
   cell = parse_cell(lines, at) else fail SheetError.expected_cell(at + 1)
   at = skip_comments(lines, at + 1)

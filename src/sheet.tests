@@ -26,6 +26,7 @@ test "a sheet gives the font that it pictures" {
   expected = Font.new(Cell { width: 2, height: 2 }, glyphs, joins)
   expect parse(sample) == expected
   expect parse(sample.replace("\n", "\r\n")) == expected
+  expect parse("\u{feff}" + sample) == expected
 }
 
 test "a mistake in the layout is reported with its line" {

@@ -19,3 +19,20 @@
 6. A row is either drawn whole and in its place, or is blank and in the report. The console gets
    there with two row buffers and no stored picture.
 7. Every write that was accepted lands, in order of time, and never before its time.
+
+## Other rules that a user would notice
+- The scroll and the cursor are read once a frame, at the writer's first pause in the blank lines, or
+  at their end if it doesn't pause. A later change shows in the next frame.
+- Letters and links are read as their row is fetched, so a row that's being written can show some old
+  letters and some new. It's shaped as it was read.
+- Writes for the same cycle land in the order that they were queued. A write for a cycle that has
+  already been run is refused.
+- Links may form a ring. A row that's shown twice shows its cursor twice.
+- The screen's edge isn't a row's end. A join may lie across it, and a cursor beyond it still splits
+  that join.
+- A letter is one Unicode code point, with no normalizing: `ñ` and `n` with a combining tilde differ.
+- The space is blank unless the font draws it. Joins may include it, and unwritten cells count as
+  spaces.
+- Every letter of a join needs its own glyph, since the cursor can split any join.
+- If the fetch unit is too far behind to know that the links have ended, the screen row is reported
+  as late, though it would have been blank anyway.

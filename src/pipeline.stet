@@ -88,6 +88,8 @@ fn Pipeline.read_link(edit self, memory: Memory, row: Int) {
 // Fetches and shapes side by side. If that finishes the row, returns how many cycles it took. The
 // shaper only sees the letters that were fetched in earlier cycles.
 fn Pipeline.fill(edit self, letters: [Tile], cycles: Size, has_memory: Bool) -> Size? {
+  claim if result is some(used) { used >= 1 }
+
   edit buffer = @buffers[@screen_row % 2]
   length = buffer.cells.size
   before = @fetched

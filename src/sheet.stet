@@ -32,6 +32,8 @@ pub fn parse(sheet: Str) -> Font fails SheetError | FontError {
 
   var glyphs = List<Glyph>(), joins = List<Join>()
   while at < lines.size {
+    decreases lines.size - at
+
     words = lines[at].words().list()
     if words.size < 2 or words[0] != "draw" { fail SheetError.expected_draw(at + 1) }
     names = words[1..]
@@ -52,6 +54,8 @@ pub fn parse(sheet: Str) -> Font fails SheetError | FontError {
 
 // Returns the first line from start on that isn't blank or a comment, or else the number of lines.
 fn skip_comments(lines: [Str], start: Size) -> Size {
+  claim result >= min(start, lines.size)
+
   for at in start..lines.size {
     if not lines[at].is_blank() and not lines[at].trim_start().starts_with("//") { return at }
   }

@@ -93,3 +93,13 @@ test "a frame as a PBM file" {
   lines: List<u8> = [0b111110_00, 0b100010_00, 0, 0]
   expect console.next_frame().pbm() == concat(["P4\n6 4\n", lines])
 }
+
+test "what goes wrong is said in words that a designer can act on" {
+  expect parse_font("glyph a") fails SheetError.expected_cell(1)
+  expect "{SheetError.expected_draw(4)}" == "line 4: expected 'draw' and the letters to draw"
+  expect "{FontError.join_lacks_glyph("ña", 'ñ')}" == "the join 'ña' needs a glyph for 'ñ'"
+  expect "{WriteError.no_glyph('é')}" == "the font has no glyph for 'é'"
+
+  late = LateRow { frame: 1, screen_row: 3, row: none, deadline: 90, fetched: 0, shaped: 0 }
+  expect "{late}" == "frame 1, screen row 3 was late at cycle 90: the link to it hadn't been read"
+}

@@ -63,7 +63,8 @@ also saves every frame as a PBM picture.
 | `:scroll(Scroll { top, down, right })` | The top row, and the dots that are cut off above and to the left. `down` is less than a cell's height, so to scroll further, change `top`. |
 
 A cell is up to 32 dots wide. A `Screen` has `columns` and `rows`, and `extra_columns` and
-`extra_rows` to scroll to. Each of its numbers, and a cell's height, can be up to 65,535.
+`extra_rows` to scroll to. Its `line_gap` is 19 and its `blank_lines` 45, unless you give others.
+Each of its numbers, and a cell's height, can be up to 65,535.
 
 ## The machine
 

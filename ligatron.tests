@@ -103,3 +103,59 @@ test "what goes wrong is said in words that a designer can act on" {
   late = LateRow { frame: 1, screen_row: 3, row: none, deadline: 90, fetched: 0, shaped: 0 }
   expect "{late}" == "frame 1, screen row 3 was late at cycle 90: the link to it hadn't been read"
 }
+
+test "scan hands over each line once, from the top of the picture down" {
+  var console = showing(["fi", "if", "ii"])
+  console.write(0, :scroll(Scroll { down: 1 }))
+  var lines = List<(Int, List<u8>)>()
+  expect console.scan((y, line) => lines.push((y, copy line))).is_empty()
+  expect lines == [(0, [0b100010_00]), (1, [0b010110_00]), (2, [0b010100_00]), (3, [0b010010_00])]
+}
+
+test "frames are numbered from 0, whether or not they're kept" {
+  var console = showing([])
+  expect console.next_frame().number == 0 and console.next_frame().number == 1
+  _ = console.scan((_, _) => {})
+  expect console.frame_number == 3 and console.next_frame().number == 3
+}
+
+test "by default, a screen has nothing to scroll to, and a line of 80 columns takes 100 cycles" {
+  layout = Screen { columns: 80, rows: 25 }
+  expect layout.row_length() == 80 and layout.memory_rows() == 25
+  expect layout.line_gap == 19 and layout.blank_lines == 45
+
+  console = Display.new(Font.new(Cell { width: 8, height: 16 }, [], []), layout)
+  expect console.width() == 640 and console.height() == 400
+  expect console.line_start(0, 0) == 4_500 and console.line_start(0, 399) == 44_400
+  expect console.frame_start(2) == 89_000 and console.line_start(2, 1) == 93_600
+}
+
+test "a write is pending until its last letter has landed" {
+  var console = showing(["f", "i"], Screen { ..small, line_gap: 1 })
+  console.write(console.frame_start(1) - 1, :text(Place { row: 0, column: 0 }, "fi"))
+  console.write(console.frame_start(2), :cursor(none))
+  for pending in [4, 2, 1, 0] {
+    expect console.pending_writes() == pending
+    _ = console.next_frame()
+  }
+}
+
+test "each mistake has its own message" {
+  expect "{SheetError.expected_cell(1)}"
+    == "line 1: expected 'cell', a width of 1 to 32 and a height"
+  expect "{SheetError.expected_dots(7)}"
+    == "line 7: expected a run of dots for each name after 'draw'"
+
+  expect "{FontError.drawn_twice("fi")}" == "'fi' is drawn twice"
+  expect "{FontError.wrong_size("fi")}"
+    == "the bitmap of 'fi' doesn't fill exactly one cell per letter"
+  expect "{FontError.unknown_dot("f")}" == "the bitmap of 'f' has something other than # and ."
+  expect "{FontError.join_too_short("f")}" == "the join 'f' needs at least two letters"
+
+  expect "{WriteError.in_the_past(5)}" == "cycle 5 has already passed"
+  expect "{WriteError.no_such_row(9)}" == "there's no row 9 in memory"
+  expect "{WriteError.outside_row(Place { row: 1, column: 8 })}"
+    == "a write at column 8 doesn't fit in row 1"
+  expect "{WriteError.scroll_out_of_range(Scroll { down: 2, right: 7 })}"
+    == "can't scroll 2 dots down and 7 dots right"
+}

@@ -27,6 +27,7 @@
   letters and some new. It's shaped as it was read.
 - Writes for the same cycle land in the order that they were queued. A write for a cycle that has
   already been run is refused.
+- A screen with no line gap and no blank lines leaves the writer no cycle, so it refuses every write.
 - Links may form a ring. A row that's shown twice shows its cursor twice.
 - The screen's edge isn't a row's end. A join may lie across it, and a cursor beyond it still splits
   that join.

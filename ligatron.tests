@@ -158,4 +158,19 @@ test "each mistake has its own message" {
     == "a write at column 8 doesn't fit in row 1"
   expect "{WriteError.scroll_out_of_range(Scroll { down: 2, right: 7 })}"
     == "can't scroll 2 dots down and 7 dots right"
+  expect "{WriteError.no_free_cycles}"
+    == "no write can land on a screen with no line gap and no blank lines"
+}
+
+test "a screen with no free cycle refuses writes, since they could never land" {
+  var console = showing([], Screen { ..small, line_gap: 0, blank_lines: 0 })
+  expect console.write(0, :text(Place { row: 0, column: 0 }, "fi")) fails :no_free_cycles
+  expect console.pending_writes() == 0 and console.next_frame().late_rows.size == 2
+}
+
+test "a gap of one cycle, or one blank line, is enough for a write to land" {
+  (line_gap, blank_lines) = each((1, 0), (0, 1))
+  var console = showing(["fi"], Screen { ..small, line_gap, blank_lines })
+  _ = console.next_frame()
+  expect console.pending_writes() == 0
 }

@@ -23,6 +23,7 @@ pub type WriteError =
   | outside_row(Place)
   | no_glyph(Char)
   | scroll_out_of_range(Scroll)
+  | no_free_cycles
 
 WriteError is Shown {
   fn text(self) -> Text {
@@ -32,6 +33,7 @@ WriteError is Shown {
       :outside_row(place) => "a write at column {place.column} doesn't fit in row {place.row}"
       :no_glyph(letter) => "the font has no glyph for '{letter}'"
       :scroll_out_of_range(to) => "can't scroll {to.down} dots down and {to.right} dots right"
+      :no_free_cycles => "no write can land on a screen with no line gap and no blank lines"
     }
   }
 }
@@ -72,6 +74,7 @@ internal fn Writer.add(edit self, due: Int, write: Write, now: Cycle, screen: Sc
   claim if fails { identical(self, old self) }
 
   if due < now { fail WriteError.in_the_past(due) }
+  if screen.line_gap == 0 and screen.blank_lines == 0 { fail WriteError.no_free_cycles }
   change = checked(write, screen, font)
   if change is :letters(_, []) { return }
   @jobs.push(Job { due, order: @accepted, change }, is_earlier)

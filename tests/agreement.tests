@@ -16,8 +16,12 @@ fn compare(seed: Int) -> Int {
       at = real.now
         + if rng.chance(0.4) { burst } else if rng.chance(0.3) { 0 } else { rng.below(2 * period) }
       write = any_write(edit rng, screen, face.cell)
-      real.write(at, write)
-      plain.write(at, write)
+      if screen.line_gap == 0 and screen.blank_lines == 0 {
+        expect real.write(at, write) fails :no_free_cycles
+      } else {
+        real.write(at, write)
+        plain.write(at, write)
+      }
     }
 
     frame = real.next_frame()

@@ -8,19 +8,23 @@ pub data Typeface { cell: Cell, glyphs: List<Glyph>, joins: List<Join> }
 pub data Timed { at: Int, write: Write }
 pub data Picture { bitmap: List<Text>, late_rows: List<LateRow> }
 
-// The joins that have `letters` as their beginning.
-fn Typeface.joins_from(self, letters: [Char]) -> List<Join> {
-  @joins.filter(join => join.letters.char_list().first_items(letters.size) == letters)
+fn text_of(letters: [Char]) -> Text {
+  var text = ""
+  for letter in letters { text.push_char(letter) }
+  text
+}
+
+fn Typeface.has_join_from(self, letters: [Char]) -> Bool {
+  beginning = text_of(letters)
+  @joins.any(join => join.letters.starts_with(beginning))
 }
 
 // The bitmap that's drawn from this column on, if no earlier join covers it.
 fn Typeface.shape_at(self, letters: [Char], column: Int, cursor: Int?) -> List<Text> {
-  for end in reverse column + 2..letters.size + 1 {
-    if cursor is some(at) and column <= at < end { continue }
-    for join in @joins {
-      if join.letters.char_list() == letters[column..end] { return join.bitmap }
-    }
-  }
+  end = if cursor is some(at) and column <= at < letters.size { at } else { letters.size }
+  rest = text_of(letters[column..end])
+  matches = @joins.filter(join => rest.starts_with(join.letters))
+  if matches.max_by(join => join.letters.size) is some(longest) { return longest.bitmap }
 
   glyph = @glyphs.first_where(each => each.letter == letters[column])
   glyph?.bitmap else List.filled(@cell.height, ".".repeat(@cell.width))
@@ -41,25 +45,34 @@ pub fn Typeface.draw_row(self, letters: [Char], cursor: Int?) -> List<Text> {
 }
 
 // A row of the screen whose link has been read. times has the cycle in which each letter came.
-data Fetch { row: Int, next: Int?, cursor: Int?, letters: List<Char> = [], times: List<Int> = [] }
+// shaped_at is the cycle in which its last cell is shaped, which is known once they've all come.
+data Fetch {
+  row: Int,
+  next: Int?,
+  cursor: Int?,
+  letters: List<Char> = [],
+  times: List<Int> = [],
+  shaped_at: Int? = none,
+}
 
-// How many cells are shaped before cycle `end`. For each shape, the shaper spends a cycle on every
-// letter that could still be in a join, and one more. It can't see a letter until it has come.
-fn Typeface.shaped_before(self, fetch: Fetch, length: Int, end: Int) -> Int {
-  var column = 0, time = 0
-  while column < length {
+// The cycle in which each cell is shaped, as far as the letters so far decide that. For each shape,
+// the shaper spends a cycle on every letter that could still be in a join, and one more. It can't
+// see a letter until it has come.
+fn Typeface.shaping_times(self, fetch: Fetch, length: Int) -> List<Int> {
+  var shaped = List<Int>(), time = 0
+  while shaped.size < length {
+    column = shaped.size
     for look in column..=length {
-      if look < length { time = max(time, fetch.times.get(look) else end) }
+      if look < length { time = max(time, fetch.times.get(look) else return shaped) }
       time += 1
-      if time >= end { return column }
       if look == length or fetch.cursor == look { break }
-      if @joins_from(fetch.letters[column..look + 1]).is_empty() { break }
+      if not @has_join_from(fetch.letters[column..look + 1]) { break }
     }
 
-    column += @shape_at(fetch.letters, column, fetch.cursor)[0].size / @cell.width
+    shaped.grow_by(@shape_at(fetch.letters, column, fetch.cursor)[0].size / @cell.width, time)
   }
 
-  length
+  shaped
 }
 
 pub type Model {
@@ -137,7 +150,7 @@ pub fn Model.next_frame(edit self) -> Picture {
           }
 
           if fetches.get(screen_row) is some(fetch) {
-            shaped = @face.shaped_before(fetch, length, @now)
+            shaped = @face.shaping_times(fetch, length).count(time => time < @now)
             if shaped == length {
               lines = @face.draw_row(fetch.letters, fetch.cursor)
             } else {
@@ -168,10 +181,13 @@ pub fn Model.next_frame(edit self) -> Picture {
       } else if is_free {
         if fetches.size > drawn.size
             and edit fetches.last() is some(fetch)
-            and @face.shaped_before(fetch, length, @now) < length {
+            and not (fetch.shaped_at is some(time) and time < @now) {
           if fetch.letters.size < length {
             fetch.letters.push(@letters[fetch.row][fetch.letters.size])
             fetch.times.push(@now)
+            if fetch.letters.size == length {
+              fetch.shaped_at = @face.shaping_times(fetch, length).last()
+            }
           }
         } else if upcoming is some(row) and fetches.size < finished + 2 {
           column: Int? = if cursor?.row == row { cursor?.column } else { none }

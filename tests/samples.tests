@@ -1,4 +1,5 @@
-// Random fonts, screens and writes. There are few letters, so joins match and overlap often.
+// Random fonts, screens and writes. The small ones have few letters, so joins match and overlap
+// often. The large ones are of the size of a real typeface and terminal.
 
 import ligatron { Cell, Display, Font, Glyph, Join, Place, Screen, Scroll, Write }
 import random { Rng }
@@ -47,6 +48,52 @@ pub fn any_typeface(edit rng: Rng) -> Typeface {
   face
 }
 
+// It has 300 letters of one to four bytes each, the small alphabet among them. Half of its joins go
+// on from the beginning of an earlier one, so they get long, and many are near misses.
+pub fn large_typeface(edit rng: Rng) -> Typeface {
+  cell = Cell { width: rng.between(6, 17), height: rng.between(9, 20) }
+  var face = Typeface { cell, glyphs: [], joins: [] }
+  for first in [u32('0'), u32('À'), u32('─'), u32('😀')] {
+    for offset in 0..75 {
+      letter = Char.of(u32(first + offset)) else panic("these are all letters")
+      face.glyphs.push(Glyph { letter, bitmap: any_bitmap(edit rng, cell, 1) })
+    }
+  }
+
+  while face.joins.size < 200 {
+    var letters = ""
+    if rng.chance(0.5) and rng.choice(face.joins) is some(earlier) { letters = earlier.letters }
+    if rng.chance(0.3) { _ = letters.pop() }
+    for _ in 0..rng.between(1, 4) { letters.push_char(any_letter(edit rng, face)) }
+    size = letters.char_count()
+    if size >= 2 and not face.joins.any(join => join.letters == letters) {
+      face.joins.push(Join { letters, bitmap: any_bitmap(edit rng, cell, size) })
+    }
+  }
+
+  face
+}
+
+fn any_letter(edit rng: Rng, face: Typeface) -> Char {
+  face.glyphs[rng.below(face.glyphs.size)].letter
+}
+
+// Text with many of a typeface's joins in it, some of which lack their last letter.
+pub fn any_words(edit rng: Rng, face: Typeface, size: Int) -> Text {
+  var text = ""
+  while text.char_count() < size {
+    if rng.chance(0.5) and face.joins.size > 0 {
+      text.add(face.joins[rng.below(face.joins.size)].letters)
+      if rng.chance(0.3) { _ = text.pop() }
+    } else {
+      text.push_char(if rng.chance(0.2) { ' ' } else { any_letter(edit rng, face) })
+    }
+  }
+
+  while text.char_count() > size { _ = text.pop() }
+  text
+}
+
 // Its timing may be anything from hopeless to easy.
 pub fn any_screen(edit rng: Rng) -> Screen {
   Screen {
@@ -56,6 +103,18 @@ pub fn any_screen(edit rng: Rng) -> Screen {
     extra_rows: rng.below(3),
     line_gap: rng.below(12),
     blank_lines: rng.below(6),
+  }
+}
+
+// Its blank lines have time to write a whole page. Its gaps have about as much as its rows need.
+pub fn large_screen(edit rng: Rng) -> Screen {
+  Screen {
+    columns: 80,
+    rows: 25,
+    extra_columns: rng.between(30, 60),
+    extra_rows: rng.below(20),
+    line_gap: rng.between(12, 30),
+    blank_lines: 80,
   }
 }
 

@@ -1,0 +1,111 @@
+// Each size that README.md allows, at its largest, and counts that pass 16 bits. They're tried one
+// at a time, since memory takes 4 bytes a cell.
+
+import ligatron { Cell, Display, Font, Glyph, Join, Place, Screen, Scroll }
+
+const most = 0xffff
+
+// Dots that spell a number.
+fn spelled(number: Int, width: Int) -> Text {
+  number.to_radix(2, width).replace("1", "#").replace("0", ".")
+}
+
+fn small_font() -> Font { ligatron.parse_font("cell 3 1\ndraw f i fi\n##. .#. #.##.#") }
+
+test "the longest row scrolls to its end, where a join and the cursor still work" {
+  screen = Screen { columns: most, rows: 1, extra_columns: most, blank_lines: 8 }
+  var display = Display.new(small_font(), screen)
+  display.write(0, :text(Place { row: 0, column: 0 }, "fi".repeat(most)))
+  display.write(0, :cursor(Place { row: 0, column: 2 * most - 3 }))
+  display.write(0, :scroll(Scroll { right: 3 * most - 1 }))
+
+  row = "#.##.#".repeat(most - 2) + "##.#.#" + "#.##.#"
+  frame = display.next_frame()
+  expect frame.late_rows.is_empty()
+  expect frame.bitmap() == [row[3 * most - 1..6 * most - 1]]
+}
+
+test "the most rows stay linked in order, down to the last" {
+  screen = Screen { columns: 1, rows: most, extra_rows: most, line_gap: 4 }
+  var display = Display.new(small_font(), screen)
+  display.write(0, :text(Place { row: most, column: 0 }, "i"))
+  display.write(0, :text(Place { row: 2 * most - 1, column: 0 }, "f"))
+  display.write(0, :cursor(Place { row: most + 300, column: 0 }))
+  display.write(0, :scroll(Scroll { top: most }))
+
+  var expected: List<Text> = List.filled(most, "...")
+  expected[0] = ".#."
+  expected[300] = "###"
+  expected[most - 1] = "##."
+  frame = display.next_frame()
+  expect frame.late_rows.is_empty() and frame.bitmap() == expected
+}
+
+test "the tallest cell has every line in its place, and scrolls by all but one of them" {
+  bitmap = List.filled_by(most, y => spelled(y, 16))
+  font = Font.new(Cell { width: 16, height: most }, [Glyph { letter: 'a', bitmap }], [])
+  var display = Display.new(font, Screen { columns: 1, rows: 1, extra_rows: 1 })
+  for row in 0..2 { display.write(0, :text(Place { row, column: 0 }, "a")) }
+  display.write(0, :scroll(Scroll { down: most - 1 }))
+  expect display.next_frame().bitmap() == bitmap[most - 1..] + bitmap[..most - 1]
+}
+
+test "the longest gap and the most blank lines take their whole time" {
+  screen = Screen { columns: 1, rows: 1, line_gap: most, blank_lines: most }
+  var display = Display.new(small_font(), screen)
+  display.write(0x1_0001_0000 - 1, :text(Place { row: 0, column: 0 }, "f"))
+  expect display.next_frame().bitmap() == ["..."]
+  expect display.now == 0x1_0001_0000 and display.pending_writes() == 0
+  expect display.next_frame().bitmap() == ["##."]
+}
+
+test "each of 30,000 joins shows its own tiles, of which there are 150,000" {
+  set_time_limit(120s)
+  glyphs = "0123456789".char_list().map(letter => Glyph { letter, bitmap: ["#".repeat(18)] })
+  joins = List.filled_by(30_000, n => Join {
+    letters: n.zero_pad(5),
+    bitmap: [List.filled_by(5, part => spelled(5 * n + part, 18)).join("")],
+  })
+
+  font = Font.new(Cell { width: 18, height: 1 }, glyphs, joins)
+  var display =
+    Display.new(font, Screen { columns: 500, rows: 300, line_gap: 700, blank_lines: 200 })
+  var expected = List<Text>()
+  for row in 0..300 {
+    shown = joins[100 * row..100 * row + 100]
+    display.write(0, :text(Place { row, column: 0 }, shown.map(join => join.letters).join("")))
+    expected.push(shown.map(join => join.bitmap[0]).join(""))
+  }
+
+  expect display.next_frame().bitmap() == expected
+}
+
+test "a join of 1,000 different letters matches, and falls apart if its last letter is wrong" {
+  var glyphs = List<Glyph>(), letters = ""
+  for n in 0..1_000 {
+    letter = Char.of(u32(0x4e00 + n)) else panic("these are all letters")
+    glyphs.push(Glyph { letter, bitmap: ["#."] })
+    letters.push_char(letter)
+  }
+
+  font =
+    Font.new(Cell { width: 2, height: 1 }, glyphs, [Join { letters, bitmap: [".#".repeat(1_000)] }])
+  var display = Display.new(font, Screen { columns: 1_000, rows: 1 })
+  display.write(0, :text(Place { row: 0, column: 0 }, letters))
+  display.write(display.frame_start(1), :text(Place { row: 0, column: 999 }, " "))
+  expect display.next_frame().bitmap() == [".#".repeat(1_000)]
+  expect display.next_frame().bitmap() == ["#.".repeat(999) + ".."]
+}
+
+test "70,000 writes for one cycle all land, in the order that they were queued" {
+  set_time_limit(120s)
+  screen = Screen { columns: 35_000, rows: 1, blank_lines: 4 }
+  var display = Display.new(small_font(), screen)
+  for letter in ["f", "i"] {
+    for column in 0..35_000 { display.write(0, :text(Place { row: 0, column }, letter)) }
+  }
+
+  expect display.pending_writes() == 70_000
+  expect display.next_frame().bitmap() == [".#.".repeat(35_000)]
+  expect display.pending_writes() == 0
+}

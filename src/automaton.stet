@@ -1,7 +1,10 @@
 // A font's joins as a table of states. A state stands for the first letters of one or more joins.
 // The table belongs to the shaper, so reading it takes no memory cycle.
 
-import ./font { Font, Tile }
+part proofs/automaton
+
+import ./font { Font, Rule, Tile }
+import ./shapes { find_join }
 
 pub type State = u32
 
@@ -19,9 +22,35 @@ pub type Automaton {
 }
 
 pub fn Automaton.new(font: Font) -> Automaton {
+  claim result.has_joins(font.rules)
+
+  var automaton = Automaton.empty(font)
+  for done, rule in font.rules {
+    invariant automaton.is_tree() and automaton.has_joins(font.rules[..done])
+    invariant every each in font.rules { automaton.has_columns(each.letters) }
+
+    automaton.add_join(rule, proof_only(font.rules[..done]))
+    prove font.rules[..done] + [rule] == font.rules[..done + 1]
+  }
+
+  automaton
+}
+
+// A table with no joins yet, and a column for each letter that the font's joins have.
+fn Automaton.empty(font: Font) -> Automaton {
+  claim result.is_tree() and result.has_joins([])
+  claim every rule in font.rules { result.has_columns(rule.letters) }
+
   var columns = List.filled(font.glyph_count(), u32(0)), width = u32(1)
-  for rule in font.rules {
-    for letter in rule.letters {
+  for done, rule in font.rules {
+    invariant width >= 1 and are_distinct(columns, width)
+    invariant every each in font.rules[..done] { all_have_columns(columns, each.letters) }
+
+    for at, letter in rule.letters {
+      invariant width >= 1 and are_distinct(columns, width)
+      invariant every each in font.rules[..done] { all_have_columns(columns, each.letters) }
+      invariant all_have_columns(columns, rule.letters[..at])
+
       if columns[letter] == 0 {
         columns[letter] = width
         width += 1
@@ -29,24 +58,55 @@ pub fn Automaton.new(font: Font) -> Automaton {
     }
   }
 
-  var automaton = Automaton { columns, width, steps: [], joins: [] }
-  _ = automaton.add_state()
-  for rule in font.rules {
-    var state = start
-    for letter in rule.letters {
-      entry = automaton.entry(state, letter)
-      if automaton.steps[entry] == start {
-        added = automaton.add_state()
-        automaton.steps[entry] = added
-      }
+  Automaton { columns, width, steps: List.filled(width, start), joins: [none] }
+}
 
-      state = automaton.steps[entry]
+fn Automaton.add_join(edit self, rule: Rule, earlier: ProofOnly<List<Rule>>) {
+  proved require @is_tree() and @has_joins(earlier) and @has_columns(rule.letters)
+  claim @is_tree() and @has_joins(earlier + [rule]) and @columns == old @columns
+
+  var state = start
+  for at, letter in rule.letters {
+    invariant @is_tree() and @has_joins(earlier) and @columns == old @columns
+    invariant @state_after(rule.letters, 0, at) == state and state < @joins.size
+
+    spec before = self
+    if @next(state, letter) is some(next) {
+      state = next
+    } else {
+      added = @add_step(state, letter)
+      proof growth_keeps_paths(before, self, state, letter, rule.letters, 0, at)
+      proof growth_keeps_joins(before, self, state, letter, earlier)
+      state = added
     }
-
-    automaton.joins[state] = rule.first_tile
   }
 
-  automaton
+  spec unmarked = self
+  @joins[state] = rule.first_tile
+  proof marking_adds_join(unmarked, self, state, earlier, rule)
+}
+
+// Adds a state, and a step to it.
+fn Automaton.add_step(edit self, from: State, letter: Tile) -> State {
+  proved require @is_tree() and from < @joins.size and @has_columns([letter])
+  proved require @step_from(from, letter) is none
+  claim result == old @joins.size and @columns == old @columns
+  claim @is_tree() and @has_grown(old self, from, letter)
+
+  added = u32(@joins.size)
+  @joins.push(none)
+  @steps.grow_by(@width, start)
+  @steps[@entry(from, letter)] = added
+  prove every state: State, other: Tile {
+    @step_from(state, other)
+      == if state == from and other == letter { added } else { (old self).step_from(state, other) }
+  } by {
+    if @columns.get(other) is some(column) {
+      entries_differ(@width, state, column, from, @columns[letter])
+    }
+  }
+
+  added
 }
 
 // Returns none if no join goes on with this letter.
@@ -64,13 +124,7 @@ fn Automaton.entry(self, state: State, letter: Tile) -> Int {
   Int(state) * @width + @columns[letter]
 }
 
-fn Automaton.add_state(edit self) -> State {
-  @steps.grow_by(@width, start)
-  @joins.push(none)
-  u32(@joins.size - 1)
-}
-
-// The shaper's claims use these definitions, which are never compiled.
+// The claims here and in the shaper use these definitions, which are never compiled.
 
 spec fn Automaton.step_from(self, state: State, letter: Tile) -> State? {
   column = try @columns.get(letter)
@@ -89,4 +143,14 @@ pub spec fn Automaton.state_after(self, letters: [Tile], from: Int, to: Int) -> 
 // The first tile of the join that has exactly the letters in from..to.
 pub spec fn Automaton.join_of(self, letters: [Tile], from: Int, to: Int) -> Tile? {
   try @joins.get(try @state_after(letters, from, to))
+}
+
+// Whether the table has exactly these joins, wherever in a row their letters are.
+pub spec fn Automaton.has_joins(self, rules: [Rule]) -> Bool {
+  opaque
+  every letters: List<Tile>, from: Size, to: Size {
+    if from <= to <= letters.size {
+      @join_of(letters, from, to) == find_join(rules, letters[from..to])
+    }
+  }
 }

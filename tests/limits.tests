@@ -80,7 +80,7 @@ test "each of 30,000 joins shows its own tiles, of which there are 150,000" {
   expect display.next_frame().bitmap() == expected
 }
 
-test "a join of 1,000 different letters matches, and falls apart if its last letter is wrong" {
+test "a join of 1,000 different letters matches, and falls apart if it ends in any of the others" {
   var glyphs = List<Glyph>(), letters = ""
   for n in 0..1_000 {
     letter = Char.of(u32(0x4e00 + n)) else panic("these are all letters")
@@ -92,9 +92,11 @@ test "a join of 1,000 different letters matches, and falls apart if its last let
     Font.new(Cell { width: 2, height: 1 }, glyphs, [Join { letters, bitmap: [".#".repeat(1_000)] }])
   var display = Display.new(font, Screen { columns: 1_000, rows: 1 })
   display.write(0, :text(Place { row: 0, column: 0 }, letters))
-  display.write(display.frame_start(1), :text(Place { row: 0, column: 999 }, " "))
   expect display.next_frame().bitmap() == [".#".repeat(1_000)]
-  expect display.next_frame().bitmap() == ["#.".repeat(999) + ".."]
+  for glyph in glyphs[..999] {
+    display.write(display.now, :text(Place { row: 0, column: 999 }, "{glyph.letter}"))
+    expect display.next_frame().bitmap() == ["#.".repeat(1_000)]
+  }
 }
 
 test "70,000 writes for one cycle all land, in the order that they were queued" {

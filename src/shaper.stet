@@ -4,16 +4,19 @@
 // It looks at one cell in each cycle, for as long as some join could still match. Then it settles
 // the longest join that it passed, or else one plain letter, and goes back to the cell after that.
 
-import ./automaton { Automaton, State, start }
-import ./font { Tile }
+part proofs/shaper
+
+import ./automaton { Automaton, State, finds_join, start }
+import ./font { Rule, Tile }
+import ./shapes { Lettering }
 
 data Match { first_tile: Tile, size: Size }
 
 pub type Shaper {
-  row_length: Size,
+  pub readonly row_length: Size,
 
   // The cursor's column, if it's in this row.
-  cursor: Size?,
+  pub readonly cursor: Size?,
 
   // The cells before this one have their final tiles.
   pub readonly settled: Size = 0,
@@ -31,6 +34,9 @@ pub type Shaper {
 pub fn Shaper.new(row_length: Size, cursor: Size?) -> Shaper {
   claim result.row_length == row_length and result.cursor == cursor and result.settled == 0
   claim every automaton: Automaton, cells: List<Tile> { result.has_read(automaton, cells) }
+  claim every automaton: Automaton, rules: List<Rule>, cells: List<Tile> {
+    if cells.size == row_length { result.is_shaping(automaton, rules, [], cells) }
+  }
 
   Shaper { row_length, cursor }
 }
@@ -58,10 +64,27 @@ pub inline fn Shaper.step(edit self, automaton: Automaton, edit cells: [Tile], f
   // Unless it has to wait, it gets on.
   claim (old self).is_waiting(fetched) or @settled > old @settled or @probe > old @probe
 
-  // What it settles is the longest join that the automaton has for the letters there.
-  claim if (old self).has_read(automaton, old cells) {
-    @has_read(automaton, cells)
-      and (@settled == old @settled or (old self).is_longest(automaton, old cells, cells, @settled))
+  // It never gets ahead of the fetch unit.
+  claim @probe <= max(old @probe, fetched)
+
+  // What it settles is the longest join that the automaton has for the letters there, whatever
+  // letters have yet to be fetched.
+  claim every letters: List<Tile> {
+    if (old self).has_read(automaton, letters) and (old self).sees(letters, old cells, fetched) {
+      @has_read(automaton, letters)
+        and (@settled == old @settled or (old self).is_longest(automaton, letters, cells, @settled))
+    }
+  }
+
+  // So it stays on its way to the row that the font's joins call for.
+  claim every rules: List<Rule>, known: List<Tile> {
+    if automaton.has_joins(rules)
+        and fetched <= known.size
+        and (old self).is_shaping(automaton, rules, known, old cells) {
+      @is_shaping(automaton, rules, known, cells)
+    }
+  } by {
+    step_keeps_shaping(old self, self, automaton, rules, known, old cells, cells, fetched)
   }
 
   if @is_waiting(fetched) { return }
@@ -76,10 +99,14 @@ pub inline fn Shaper.step(edit self, automaton: Automaton, edit cells: [Tile], f
     }
   } else {
     // If no join begins with these letters, then none begins with these and more.
-    prove every end in @probe + 1..=cells.size {
-      if automaton.state_after(cells, @settled, @probe + 1) is none {
-        automaton.state_after(cells, @settled, end) is none
+    prove every letters: List<Tile> {
+      if automaton.state_after(letters, @settled, @probe + 1) is none {
+        every end in @probe + 1..=letters.size {
+          automaton.state_after(letters, @settled, end) is none
+        }
       }
+    } by {
+      dead_ends_stay_dead(automaton, letters, @settled, @probe + 1)
     }
 
     @settle(edit cells)
@@ -99,6 +126,41 @@ inline fn Shaper.settle(edit self, edit cells: [Tile]) {
 }
 
 // The claims above use these definitions, which are never compiled.
+
+// Whether the settled cells are right for every row that begins with the letters that were known,
+// and the rest of those letters are still in their cells.
+pub spec fn Shaper.is_shaping(
+  self,
+  automaton: Automaton,
+  rules: [Rule],
+  known: [Tile],
+  cells: [Tile],
+) -> Bool {
+  opaque
+  @probe <= known.size <= @row_length
+    and cells.size == @row_length
+    and (every column in @settled..known.size { cells[column] == known[column] })
+    and every letters: List<Tile> {
+      if letters.size == @row_length and known.is_prefix_of(letters) {
+        @has_read(automaton, letters)
+          and @has_settled(Lettering { rules, letters, cursor: @cursor }, cells)
+      }
+    }
+}
+
+// Whether the settled cells have the row's tiles, and its next shape starts right after them.
+spec fn Shaper.has_settled(self, row: Lettering, cells: [Tile]) -> Bool {
+  row.shape_start(@settled) == @settled
+    and @settled <= cells.size
+    and every column in 0..@settled { cells[column] == row.tile_at(column) }
+}
+
+// Whether the cells that it may look at have these letters.
+spec fn Shaper.sees(self, letters: [Tile], cells: [Tile], fetched: Int) -> Bool {
+  letters.size == cells.size and every column in @settled..min(max(@probe, fetched), cells.size) {
+    cells[column] == letters[column]
+  }
+}
 
 // Whether state and longest are right for the letters that have been looked at.
 spec fn Shaper.has_read(self, automaton: Automaton, cells: [Tile]) -> Bool {

@@ -148,3 +148,14 @@ proof fn marking_adds_join(
     prove before.join_of(letters, from, to) == find_join(earlier, letters[from..to])
   }
 }
+
+pub proof fn finds_join(
+  automaton: Automaton,
+  rules: [Rule],
+  letters: List<Tile>,
+  from: Size,
+  to: Size,
+) {
+  require automaton.has_joins(rules), from <= to <= letters.size
+  claim automaton.join_of(letters, from, to) == find_join(rules, letters[from..to])
+}

@@ -1,7 +1,6 @@
 // The console as a whole. It moves the beam, and hands out each memory cycle: to the dot shifter in
 // its fixed slots, or else to the writer if a write is due, or else to the fetch unit.
 
-import ./automaton { Automaton }
 import ./font { Font }
 import ./frame { Frame, LateRow }
 import ./pipeline { Pipeline, Progress }
@@ -22,10 +21,11 @@ pub type Display {
   pipeline: Pipeline,
   shifter: Shifter,
 }
+  claim @pipeline.is_sound()
 
 // The rows start out full of spaces and linked in order, with row 0 at the top and no cursor.
 pub fn Display.new(take font: Font, screen: Screen) -> Display {
-  pipeline = Pipeline.new(Automaton.new(font), screen.row_length())
+  pipeline = Pipeline.new(font, screen.row_length())
   shifter = Shifter.new(font.cell.width, screen.columns * font.cell.width)
   Display { font, screen, memory: Memory.new(screen), writer: Writer.new(), pipeline, shifter }
 }

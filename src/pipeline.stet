@@ -6,8 +6,12 @@
 // in their own places.
 
 import ./automaton { Automaton }
-import ./font { Tile, space }
-import ./shaper { Shaper }
+import ./fetches {
+  Fetch, additions_add_up, adds_only_from, cursor_in, follow_links, linked_row, with_letters,
+}
+import ./font { Font, Rule, Tile, space }
+import ./shaper { Shaper, fetching_keeps_shaping, finished_row_is_right }
+import ./shapes { Lettering }
 import ./writer { Memory, Place }
 
 internal data RowBuffer { cells: List<Tile>, cursor: Size? = none }
@@ -23,27 +27,47 @@ type Link = unread | leads_to(Int?)
 internal type Pipeline {
   automaton: Automaton,
   buffers: [RowBuffer; 2],
-  cursor: Place? = none,
+  pub readonly cursor: Place? = none,
 
   // The beam has come to the screen rows before `reached`. Those before `open` have a buffer.
   screen_rows: Size = 0,
-  reached: Size = 0,
-  open: Size = 0,
+  pub readonly reached: Size = 0,
+  pub readonly open: Size = 0,
 
   // The row that's being prepared. `row` is none once the links have run out.
-  screen_row: Size = 0,
-  row: Int? = none,
+  pub readonly screen_row: Size = 0,
+  pub readonly row: Int? = none,
   link: Link = :unread,
   fetched: Size = 0,
   shaper: Shaper,
-}
 
-internal fn Pipeline.new(take automaton: Automaton, row_length: Size) -> Pipeline {
+  // For claims: the font's joins, and this frame's top row and what has been read from there on.
+  pub readonly rules: ProofOnly<List<Rule>>,
+  pub readonly top: ProofOnly<Int?> = proof_only(none),
+  pub readonly fetches: ProofOnly<List<Fetch>> = proof_only([]),
+}
+  // The shaper's claims are about lists that code could hold, which have at most 2^48 items.
+  claim @automaton.has_joins(@rules) and @rules.size <= 1 << 48
+  claim @buffers[0].cells.size == @buffers[1].cells.size
+
+internal fn Pipeline.new(font: Font, row_length: Size) -> Pipeline {
+  claim result.is_sound() and result.rules == font.rules and result.row_length() == row_length
+
   buffer = RowBuffer { cells: List.filled(row_length, space) }
-  Pipeline { automaton, buffers: [buffer, buffer], shaper: Shaper.new(row_length, none) }
+  Pipeline {
+    automaton: Automaton.new(font),
+    buffers: [buffer, buffer],
+    shaper: Shaper.new(row_length, none),
+    rules: proof_only(font.rules),
+  }
 }
 
 internal fn Pipeline.start_frame(edit self, top: Int, cursor: Place?, screen_rows: Size) {
+  claim @is_sound() and @rules == old @rules and @row_length() == (old self).row_length()
+  claim @top == top and @cursor == cursor and @fetches == [] and @reached == 0 and @open <= 2
+
+  @top = proof_only(top)
+  @fetches = proof_only([])
   @cursor = cursor
   @screen_rows = screen_rows
   @reached = 0
@@ -54,27 +78,53 @@ internal fn Pipeline.start_frame(edit self, top: Int, cursor: Place?, screen_row
 // Runs some cycles, in all or none of which the fetch unit has the memory. It returns as soon as
 // there's nothing more to do in them.
 internal fn Pipeline.run(edit self, memory: Memory, cycles: Size, has_memory: Bool) {
+  proved require @is_sound()
+  claim @is_sound() and @goes_on_from(old self) and @reached == old @reached and @open == old @open
+
+  // The buffer under the beam is left alone.
+  claim @keeps_buffers_of(old self)
+
+  // What it reads is what memory has, and it reads nothing in another's cycles.
+  claim adds_only_from(memory, old @fetches, @fetches)
+  claim has_memory or @fetches == old @fetches
+
   var left = cycles
   while left > 0 and @screen_row < @open and @row is some(row) {
     decreases left
+    invariant @is_sound()
+      and @goes_on_from(old self)
+      and @reached == old @reached
+      and @open == old @open
+    invariant @keeps_buffers_of(old self)
+    invariant adds_only_from(memory, old @fetches, @fetches)
+    invariant has_memory or @fetches == old @fetches
 
+    spec before = @fetches
     match @link {
       :unread => {
         if not has_memory { return }
         @read_link(memory, row)
+        proof additions_add_up(memory, old @fetches, before, @fetches)
         left -= 1
       }
       :leads_to(next) => {
-        used = @fill(memory.rows[row].letters, left, has_memory) else return
+        used = @fill(memory.rows[row].letters, left, has_memory)
+        prove adds_only_from(memory, before, @fetches)
+        proof additions_add_up(memory, old @fetches, before, @fetches)
+        left -= used else return
         @start_row(@screen_row + 1, next)
-        left -= used
       }
     }
   }
 }
 
 fn Pipeline.read_link(edit self, memory: Memory, row: Int) {
+  proved require @is_sound() and @link is :unread and @row == row and @screen_row < @open
+  claim @is_sound() and @goes_on_from(old self) and @reached == old @reached and @open == old @open
+  claim @keeps_buffers_of(old self) and adds_only_from(memory, old @fetches, @fetches)
+
   next = memory.rows[row].next
+  @fetches = proof_only(@fetches + [Fetch { row, next, letters: [] }])
   if @screen_row < @reached {
     @start_row(@screen_row + 1, next)
   } else {
@@ -88,8 +138,23 @@ fn Pipeline.read_link(edit self, memory: Memory, row: Int) {
 // Fetches and shapes side by side. If that finishes the row, returns how many cycles it took. The
 // shaper only sees the letters that were fetched in earlier cycles.
 fn Pipeline.fill(edit self, letters: [Tile], cycles: Size, has_memory: Bool) -> Size? {
-  claim if result is some(used) { used >= 1 }
+  proved require @is_sound() and @link is :leads_to(_)
+  claim if result is some(used) { used >= 1 and @holds(@screen_row) } else { @is_filling() }
+  claim identical(self, Pipeline {
+    ..old self,
+    buffers: @buffers,
+    fetched: @fetched,
+    shaper: @shaper,
+    fetches: @fetches,
+  })
 
+  claim @buffers[1 - @screen_row % 2] == (old @buffers)[1 - @screen_row % 2]
+    and @row_length() == (old self).row_length()
+  claim old @fetched <= @fetched <= letters.size and (has_memory or @fetched == old @fetched)
+  claim @fetches == with_letters(old @fetches, letters[old @fetched..@fetched])
+
+  spec old_cells = @buffers[@screen_row % 2].cells
+  spec old_known = @fetches[@screen_row].letters
   edit buffer = @buffers[@screen_row % 2]
   length = buffer.cells.size
   before = @fetched
@@ -98,13 +163,26 @@ fn Pipeline.fill(edit self, letters: [Tile], cycles: Size, has_memory: Bool) -> 
   after = if has_memory { min(before + cycles, length) } else { before }
   buffer.cells[before..after].copy_from(letters[before..after])
   @fetched = after
+  @fetches = proof_only(with_letters(@fetches, letters[before..after]))
+  spec known = @fetches[@screen_row].letters
+  proof fetching_keeps_shaping(
+    @shaper, @automaton, @rules, old_known, known, old_cells, buffer.cells,
+  )
 
   // A local copy stays in registers.
   var shaper = @shaper
   for cycle in 0..cycles {
+    invariant shaper.is_shaping(@automaton, @rules, known, buffer.cells)
+      and shaper.cursor == @shaper.cursor
+    invariant shaper.row_length == length and buffer.cells.size == length
+
+    prove known.size <= 1 << 48 and @rules.size <= 1 << 48
     if shaper.is_waiting(after) { break }
     shaper.step(@automaton, edit buffer.cells, min(before + cycle, after))
-    if shaper.settled == length { return cycle + 1 }
+    if shaper.settled == length {
+      proof finished_row_is_right(shaper, @automaton, @rules, known, buffer.cells)
+      return cycle + 1
+    }
   }
 
   @shaper = shaper
@@ -113,6 +191,21 @@ fn Pipeline.fill(edit self, letters: [Tile], cycles: Size, has_memory: Bool) -> 
 
 // The beam comes to the next row of the screen. This is that row's deadline.
 internal fn Pipeline.arrive(edit self) -> Arrival {
+  proved require @is_sound()
+  claim @is_sound()
+    and @goes_on_from(old self)
+    and @reached == old @reached + 1
+    and @open == old @open
+  claim @fetches == old @fetches
+
+  // A row is only drawn if it's whole, and only left out unreported if the links have ended.
+  claim match result {
+    :ready => old @reached < @screen_row and @holds(old @reached)
+    :past_last_row => @row is none and @screen_row <= old @reached
+    :late(progress) => old @screen_row <= old @reached
+      and progress.row == linked_row(@top, @fetches[..old @screen_row], old @reached)
+  }
+
   wanted = @reached
   @reached += 1
   if @screen_row > wanted { return :ready }
@@ -128,7 +221,12 @@ internal fn Pipeline.arrive(edit self) -> Arrival {
 internal fn Pipeline.buffer(self, screen_row: Size) -> read RowBuffer { @buffers[screen_row % 2] }
 
 // The beam has drawn its row's last line, which frees a buffer.
-internal fn Pipeline.leave(edit self) { @open = min(@reached + 2, @screen_rows) }
+internal fn Pipeline.leave(edit self) {
+  proved require @is_sound()
+  claim @is_sound() and identical(self, Pipeline { ..old self, open: @open })
+
+  @open = min(@reached + 2, @screen_rows)
+}
 
 fn Pipeline.start_row(edit self, screen_row: Size, row: Int?) {
   @screen_row = screen_row
@@ -136,4 +234,66 @@ fn Pipeline.start_row(edit self, screen_row: Size, row: Int?) {
   @link = :unread
   @fetched = 0
   @shaper = Shaper.new(@buffers[0].cells.size, none)
+}
+
+// The claims above use these definitions, which are never compiled.
+
+internal spec fn Pipeline.row_length(self) -> Int { @buffers[0].cells.size }
+
+// Whether the rows that have been read follow the links, each that's waiting for the beam is whole
+// in its buffer, and the one after those is on its way.
+internal spec fn Pipeline.is_sound(self) -> Bool {
+  @screen_row <= @open <= min(@reached + 2, @screen_rows)
+    and follow_links(@top, @fetches)
+    and @row == linked_row(@top, @fetches, @screen_row)
+    and (every screen_row in @reached..@screen_row { @holds(screen_row) })
+    and match @link {
+      :unread => @fetches.size == @screen_row and @fetched == 0
+      :leads_to(next) => @reached <= @screen_row < @open
+        and @fetches.size == @screen_row + 1
+        and @fetches[@screen_row].next == next
+        and @is_filling()
+    }
+}
+
+// Whether a screen row's buffer has the cursor and all the shapes of the letters that were read.
+internal spec fn Pipeline.holds(self, screen_row: Int) -> Bool {
+  fetch = @fetches.get(screen_row) else return false
+  buffer = @buffers[screen_row % 2]
+  buffer.cursor == cursor_in(@cursor, fetch.row)
+    and Lettering { rules: @rules, letters: fetch.letters, cursor: buffer.cursor }.is_shaped_as(
+      buffer.cells
+    )
+}
+
+// Whether the shaper is on its way to that, for the row that's being prepared.
+spec fn Pipeline.is_filling(self) -> Bool {
+  fetch = @fetches.get(@screen_row) else return false
+  buffer = @buffers[@screen_row % 2]
+  buffer.cursor == cursor_in(@cursor, fetch.row)
+    and @shaper.cursor == buffer.cursor
+    and @shaper.row_length == buffer.cells.size
+    and fetch.letters.size == @fetched <= buffer.cells.size
+    and @shaper.is_shaping(@automaton, @rules, fetch.letters, buffer.cells)
+}
+
+// Whether this is later in the same frame. Rows that were done with stay as they were read, and
+// links that had ended stay so.
+internal spec fn Pipeline.goes_on_from(self, before: Pipeline) -> Bool {
+  @rules == before.rules
+    and @row_length() == before.row_length()
+    and @top == before.top
+    and @cursor == before.cursor
+    and before.screen_row <= @screen_row
+    and (every screen_row in 0..before.screen_row {
+      @fetches.get(screen_row) == before.fetches.get(screen_row)
+    })
+    and if before.row is none { @row is none and @screen_row == before.screen_row }
+}
+
+// Whether each finished row's buffer is as it was, unless the beam has left that row.
+internal spec fn Pipeline.keeps_buffers_of(self, before: Pipeline) -> Bool {
+  every screen_row in max(before.open - 2, 0)..before.screen_row {
+    @buffers[screen_row % 2] == before.buffers[screen_row % 2]
+  }
 }

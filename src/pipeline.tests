@@ -4,7 +4,7 @@ import ./writer { Row }
 // The letters a and b are the tiles 1 and 2, and their join is 3 and 4.
 fn started(cursor: Place? = none) -> Pipeline {
   font = sheet.parse("cell 1 1\ndraw a b ab\n# # ##")
-  var pipeline = Pipeline.new(Automaton.new(font), 2)
+  var pipeline = Pipeline.new(font, 2)
   pipeline.start_frame(0, cursor, 4)
   pipeline
 }

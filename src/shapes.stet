@@ -16,7 +16,7 @@ pub spec fn find_join(rules: [Rule], letters: [Tile]) -> Tile? {
 }
 
 // A row's letters, with the joins and the cursor that decide their shapes.
-pub spec data Lettering { rules: List<Rule>, letters: List<Tile>, cursor: Size? }
+pub spec data Lettering { rules: List<Rule>, letters: List<Tile>, cursor: Int? }
 
 // The first tile of the join that may be drawn in exactly the cells from..to.
 pub spec fn Lettering.join_in(self, from: Int, to: Int) -> Tile? {

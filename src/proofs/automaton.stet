@@ -149,6 +149,8 @@ proof fn marking_adds_join(
   }
 }
 
+// has_joins, for one place in one row. The limit is the size of the longest list that code can
+// have.
 pub proof fn finds_join(
   automaton: Automaton,
   rules: [Rule],
@@ -156,6 +158,6 @@ pub proof fn finds_join(
   from: Size,
   to: Size,
 ) {
-  require automaton.has_joins(rules), from <= to <= letters.size
+  require automaton.has_joins(rules), from <= to <= letters.size <= 1 << 48
   claim automaton.join_of(letters, from, to) == find_join(rules, letters[from..to])
 }

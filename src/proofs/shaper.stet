@@ -20,7 +20,7 @@ proof fn longest_is_next_shape(
   spec row = Lettering { rules, letters, cursor: before.cursor }
 
   require automaton.has_joins(rules), before.has_settled(row, old_cells)
-  require before.settled < after.settled <= letters.size, letters.size == cells.size
+  require before.settled < after.settled <= letters.size, letters.size == cells.size <= 1 << 48
   require before.is_longest(automaton, letters, cells, after.settled)
   require every column in 0..before.settled { cells[column] == old_cells[column] }
   require if before.cursor is some(column) and before.settled <= column < after.settled {

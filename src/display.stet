@@ -21,7 +21,7 @@ pub type Display {
   pipeline: Pipeline,
   shifter: Shifter,
 }
-  claim @pipeline.is_sound()
+  claim @pipeline.is_sound() and @shifter.cell_width == @font.cell.width
 
 // The rows start out full of spaces and linked in order, with row 0 at the top and no cursor.
 pub fn Display.new(take font: Font, screen: Screen) -> Display {

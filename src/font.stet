@@ -3,6 +3,8 @@
 // Every bitmap is cut into tiles of one cell each, so the rest of the console never needs to know
 // whether a cell shows a letter or a part of a join.
 
+import ./dots { fit_cells }
+
 // A line of one tile has to fit the dot shifter's 32-bit input.
 pub type CellWidth = Int where 1 <= it <= 32
 pub type CellHeight = Int where 1 <= it <= 0xffff
@@ -48,12 +50,13 @@ FontError is Shown {
 pub type Font {
   pub readonly cell: Cell,
   tiles: Map<Char, Tile>,
-  internal rules: List<Rule>,
+  internal readonly rules: List<Rule>,
 
   // slices[line][tile] is one line of one tile, with its rightmost dot in the lowest bit. A scan
   // line reads the same line of many tiles, so those are kept together.
-  internal slices: List<List<u32>>,
+  internal readonly slices: List<List<u32>>,
 }
+  claim every line in @slices { fit_cells(line, @cell.width) }
 
 // The space is blank, unless it's one of the glyphs. The order of the joins doesn't matter.
 pub fn Font.new(cell: Cell, glyphs: [Glyph], joins: [Join]) -> Font fails FontError {
@@ -120,7 +123,15 @@ fn Font.add_tiles(edit self, letters: Str, bitmap: [Text]) -> Tile fails FontErr
 }
 
 fn pack(dots: [u8]) -> u32 {
+  proved require dots.size <= 32
+  claim u64(result) >> dots.size == 0
+
   var slice = u32(0)
-  for dot in dots { slice = (slice << 1) | u32(Int(dot == '#')) }
+  for at, dot in dots {
+    invariant u64(slice) >> at == 0
+
+    slice = (slice << 1) | u32(Int(dot == '#'))
+  }
+
   slice
 }

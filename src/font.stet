@@ -3,7 +3,7 @@
 // Every bitmap is cut into tiles of one cell each, so the rest of the console never needs to know
 // whether a cell shows a letter or a part of a join.
 
-import ./dots { fit_cells }
+import ./dots { fit_cells, is_inked }
 
 // A line of one tile has to fit the dot shifter's 32-bit input.
 pub type CellWidth = Int where 1 <= it <= 32
@@ -56,10 +56,28 @@ pub type Font {
   // line reads the same line of many tiles, so those are kept together.
   internal readonly slices: List<List<u32>>,
 }
-  claim every line in @slices { fit_cells(line, @cell.width) }
+  // Every tile has all of its lines, and no dot outside its cell.
+  claim @slices.size == @cell.height
+  claim every line in @slices {
+    line.size == @slices[0].size and fit_cells(line, @cell.width)
+  }
+
+  // No two letters have the same tile, so a join can't take one for the other.
+  claim every letter, tile in @tiles {
+    tile < @slices[0].size and every other: Char { other == letter or @tiles.get(other) != tile }
+  }
 
 // The space is blank, unless it's one of the glyphs. The order of the joins doesn't matter.
 pub fn Font.new(cell: Cell, glyphs: [Glyph], joins: [Join]) -> Font fails FontError {
+  // The font has each glyph and just these joins, dot for dot.
+  claim if succeeds {
+    result.cell == cell and every glyph in glyphs { result.has_drawn_glyph(glyph) }
+  }
+
+  claim if succeeds {
+    result.rules.size == joins.size and result.has_drawn_joins(joins)
+  }
+
   var font = Font { cell, tiles: Map(), rules: [], slices: List.filled(cell.height, List<u32>()) }
 
   blank = List.filled(cell.height, ".".repeat(cell.width))
@@ -68,10 +86,19 @@ pub fn Font.new(cell: Cell, glyphs: [Glyph], joins: [Join]) -> Font fails FontEr
   }
 
   // The space goes first, so that it gets its fixed tile.
-  for glyph in glyphs.sorted_by(each => each.letter != ' ') { font.add_glyph(glyph) }
+  in_order = glyphs.sorted_by(each => each.letter != ' ')
+  for done, glyph in in_order {
+    invariant font.cell == cell and font.rules == []
+    invariant every earlier in in_order[..done] { font.has_drawn_glyph(earlier) }
+
+    font.add_glyph(glyph)
+  }
 
   var seen = Set<Text>()
-  for join in joins {
+  for done, join in joins {
+    invariant font.cell == cell and every glyph in glyphs { font.has_drawn_glyph(glyph) }
+    invariant font.rules.size == done and font.has_drawn_joins(joins[..done])
+
     if seen.has(join.letters) { fail :drawn_twice(join.letters) }
     _ = seen.add(join.letters)
     font.add_join(join)
@@ -87,14 +114,24 @@ internal fn Font.tile_of(self, letter: Char) -> Tile? { @tiles.get(letter) }
 internal fn Font.glyph_count(self) -> Size { @tiles.size }
 
 fn Font.add_glyph(edit self, glyph: Glyph) fails FontError {
+  claim @keeps_all_of(old self) and @rules == old @rules
+  claim if succeeds { @has_drawn_glyph(glyph) }
+
   if @has_glyph(glyph.letter) { fail :drawn_twice("{glyph.letter}") }
   tile = @add_tiles("{glyph.letter}", glyph.bitmap)
   @tiles[glyph.letter] = tile
 }
 
 fn Font.add_join(edit self, join: Join) fails FontError {
+  claim @keeps_all_of(old self)
+  claim if succeeds {
+    @rules.last() is some(rule) and @rules == old @rules + [rule] and @is_join(rule, join)
+  }
+
   var letters = List<Tile>()
-  for letter in join.letters.chars {
+  for done, letter in join.letters.char_list() {
+    invariant @are_tiles_of(letters, join.letters.char_list()[..done])
+
     letters.push(@tile_of(letter) else fail :join_lacks_glyph(join.letters, letter))
   }
 
@@ -105,33 +142,113 @@ fn Font.add_join(edit self, join: Join) fails FontError {
 
 // Cuts a bitmap into a tile for each letter, and returns the first.
 fn Font.add_tiles(edit self, letters: Str, bitmap: [Text]) -> Tile fails FontError {
+  claim @keeps_all_of(old self) and @rules == old @rules and identical(@tiles, old @tiles)
+  claim if succeeds {
+    result == (old @slices)[0].size
+      and @slices[0].size == result + letters.char_count()
+      and @draws(result, letters.char_count(), bitmap)
+  }
+
   if bitmap.any(line => line.bytes.any(dot => dot != '#' and dot != '.')) {
     fail :unknown_dot(letters)
   }
 
-  width = letters.char_count() * @cell.width
+  count = letters.char_count()
+  width = count * @cell.width
   if bitmap.size != @cell.height or bitmap.any(line => line.size != width) {
     fail :wrong_size(letters)
   }
 
   first = u32(@slices[0].size)
   for y, line in bitmap {
-    for dots in line.bytes.chunks(@cell.width) { @slices[y].push(pack(dots)) }
+    invariant @slices.size == @cell.height and @slices[y..] == (old @slices)[y..]
+    invariant every above in 0..y {
+      (old @slices)[above].is_prefix_of(@slices[above])
+        and @slices[above].size == first + count
+        and fit_cells(@slices[above], @cell.width)
+        and has_line(@slices[above], first, @cell.width, bitmap[above].bytes)
+    }
+
+    cut_line(line.bytes, count, @cell.width, edit @slices[y])
   }
 
   first
 }
 
+fn cut_line(dots: [u8], count: Size, width: CellWidth, edit slices: List<u32>) {
+  proved require dots.size == count * width and fit_cells(slices, width)
+  claim (old slices).is_prefix_of(slices) and slices.size == old slices.size + count
+  claim fit_cells(slices, width) and has_line(slices, old slices.size, width, dots)
+
+  for part in 0..count {
+    invariant (old slices).is_prefix_of(slices) and slices.size == old slices.size + part
+    invariant fit_cells(slices, width)
+      and has_line(slices, old slices.size, width, dots[..part * width])
+
+    slices.push(pack(dots[part * width..(part + 1) * width]))
+    prove every x in part * width..(part + 1) * width {
+      x / width == part and x % width == x - part * width
+    }
+  }
+}
+
 fn pack(dots: [u8]) -> u32 {
   proved require dots.size <= 32
   claim u64(result) >> dots.size == 0
+  claim every x, dot in dots { is_inked(result, dots.size, x) == (dot == '#') }
 
   var slice = u32(0)
   for at, dot in dots {
     invariant u64(slice) >> at == 0
+    invariant every x in 0..at { is_inked(slice, at, x) == (dots[x] == '#') }
 
+    spec earlier = slice
     slice = (slice << 1) | u32(Int(dot == '#'))
+    prove has_bit(slice, 0) == (dot == '#')
+    prove every bit in 1..32 { has_bit(slice, bit) == has_bit(earlier, bit - 1) } by bits
   }
 
   slice
+}
+
+// The claims above use these definitions, which are never compiled.
+
+// Whether one line of the tiles from `first` on has these dots.
+spec fn has_line(slices: [u32], first: Int, width: CellWidth, dots: [u8]) -> Bool {
+  every x, dot in dots {
+    slices.get(first + x / width) is some(slice)
+      and is_inked(slice, width, x % width) == (dot == '#')
+  }
+}
+
+// Whether a bitmap fills exactly `count` cells, and the tiles from `first` on have its dots.
+spec fn Font.draws(self, first: Int, count: Int, bitmap: [Text]) -> Bool {
+  bitmap.size == @slices.size and every y, line in bitmap {
+    line.size == count * @cell.width and has_line(@slices[y], first, @cell.width, line.bytes)
+  }
+}
+
+internal spec fn Font.are_tiles_of(self, tiles: [Tile], letters: [Char]) -> Bool {
+  tiles.size == letters.size and every at, letter in letters { @tiles.get(letter) == tiles[at] }
+}
+
+spec fn Font.has_drawn_glyph(self, glyph: Glyph) -> Bool {
+  @tiles.get(glyph.letter) is some(tile) and @draws(tile, 1, glyph.bitmap)
+}
+
+spec fn Font.is_join(self, rule: Rule, join: Join) -> Bool {
+  @are_tiles_of(rule.letters, join.letters.chars.remaining())
+    and @draws(rule.first_tile, rule.letters.size, join.bitmap)
+}
+
+spec fn Font.has_drawn_joins(self, joins: [Join]) -> Bool {
+  every at, join in joins { @rules.get(at) is some(rule) and @is_join(rule, join) }
+}
+
+// Whether every letter and tile of an earlier font is still the same in this one.
+spec fn Font.keeps_all_of(self, before: Font) -> Bool {
+  @cell == before.cell
+    and @slices.size == before.slices.size
+    and (every y, line in before.slices { line.is_prefix_of(@slices[y]) })
+    and every letter, tile in before.tiles { @tiles.get(letter) == tile }
 }

@@ -22,6 +22,7 @@ pub type Display {
   shifter: Shifter,
 }
   claim @pipeline.is_sound() and @shifter.cell_width == @font.cell.width
+  claim @writer.has_begun_by(@now)
 
 // The rows start out full of spaces and linked in order, with row 0 at the top and no cursor.
 pub fn Display.new(take font: Font, screen: Screen) -> Display {

@@ -1,0 +1,71 @@
+// What a write should do to memory, as a list of words that each take one cycle. Claims use these
+// definitions, which are never compiled.
+
+import ./font { Font, Tile, space }
+import ./screen { Screen }
+import ./writer { Memory, Place, Row, Scroll, Write }
+
+pub spec type Store =
+  | letter(Int, Int, Tile)  // A row, a column and what goes there.
+  | link(Int, Int?)
+  | cursor(Place?)
+  | scroll(Scroll)
+
+pub spec data Word { due: Int, store: Store }
+
+// Whether a write stays within the memory and the font.
+pub spec fn is_valid(write: Write, screen: Screen, font: Font) -> Bool {
+  rows = screen.rows + screen.extra_rows
+  columns = screen.columns + screen.extra_columns
+  match write {
+    :text(place, text) => 0 <= place.row < rows
+      and 0 <= place.column <= columns - text.chars.remaining().size
+      and every letter in text.chars.remaining() { font.has_glyph(letter) }
+    :link(row, next) => 0 <= row < rows and 0 <= (next else 0) < rows
+    :cursor(cursor) => if cursor is some(place) {
+      0 <= place.row < rows and 0 <= place.column < columns
+    } else {
+      true
+    }
+    :scroll(scroll) => 0 <= scroll.top < rows
+      and 0 <= scroll.down < font.cell.height
+      and 0 <= scroll.right <= screen.extra_columns * font.cell.width
+  }
+}
+
+pub spec fn words_of(due: Int, write: Write, font: Font) -> List<Word> {
+  match write {
+    :text(place, text) => {
+      letters = text.chars.remaining()
+      range_list(0, letters.size).map(at => Word {
+        due,
+        store: :letter(
+          place.row,
+          place.column + at,
+          font.tile_of(letters.get(at) else ' ') else space,
+        ),
+      })
+    }
+    :link(row, next) => [Word { due, store: :link(row, next) }]
+    :cursor(place) => [Word { due, store: :cursor(place) }]
+    :scroll(scroll) => [Word { due, store: :scroll(scroll) }]
+  }
+}
+
+// The memory after one word has landed.
+internal spec fn stored(memory: Memory, store: Store) -> Memory {
+  match store {
+    :letter(row, column, tile) => {
+      before = memory.rows.get(row) else return memory
+      if not (0 <= column < before.letters.size) { return memory }
+      after = Row { ..before, letters: before.letters.with_item_at(column, tile) }
+      Memory { ..memory, rows: memory.rows.with_item_at(row, after) }
+    }
+    :link(row, next) => {
+      before = memory.rows.get(row) else return memory
+      Memory { ..memory, rows: memory.rows.with_item_at(row, Row { ..before, next }) }
+    }
+    :cursor(cursor) => Memory { ..memory, cursor }
+    :scroll(scroll) => Memory { ..memory, scroll }
+  }
+}

@@ -6,7 +6,8 @@ import ./frame { Frame, LateRow }
 import ./pipeline { Pipeline, Progress }
 import ./screen { Cycle, Screen }
 import ./shifter { Shifter }
-import ./writer { Memory, Write, WriteError, Writer }
+import ./words { Word, all_stored, are_in_time_order, is_valid, words_of }
+import ./writer { Memory, Scroll, Write, WriteError, Writer }
 
 pub type Display {
   pub readonly font: Font,
@@ -20,15 +21,45 @@ pub type Display {
   writer: Writer,
   pipeline: Pipeline,
   shifter: Shifter,
+
+  // For claims: the memory as it was switched on, and every word that has landed since.
+  first_memory: ProofOnly<Memory>,
+  landed: ProofOnly<List<Word>> = proof_only([]),
 }
+  // Only writes change the memory. They land in order of time, and none before its time.
+  claim @memory == all_stored(@first_memory, @landed)
+  claim are_in_time_order(@accepted())
+  claim every word in @landed { word.due < @now }
+
+  // Callers only see it between two frames.
+  claim every pub method {
+    if (old self).is_between_frames() { @is_between_frames() }
+  }
+
   claim @pipeline.is_sound() and @shifter.cell_width == @font.cell.width
   claim @writer.has_begun_by(@now)
+  claim @allows(@memory.scroll)
+  claim every word in @writer.words() {
+    if word.store is :scroll(scroll) { @allows(scroll) }
+  }
 
 // The rows start out full of spaces and linked in order, with row 0 at the top and no cursor.
 pub fn Display.new(take font: Font, screen: Screen) -> Display {
+  claim identical(result.font, font) and result.screen == screen
+  claim result.is_between_frames() and result.accepted() == []
+
+  memory = Memory.new(screen)
   pipeline = Pipeline.new(font, screen.row_length())
   shifter = Shifter.new(font.cell.width, screen.columns * font.cell.width)
-  Display { font, screen, memory: Memory.new(screen), writer: Writer.new(), pipeline, shifter }
+  Display {
+    font,
+    screen,
+    memory,
+    writer: Writer.new(),
+    pipeline,
+    shifter,
+    first_memory: proof_only(memory),
+  }
 }
 
 // The picture's size in dots.
@@ -47,7 +78,25 @@ pub fn Display.line_start(self, frame: Size, y: Size) -> Cycle {
 // Queues a write, which starts in the first cycle from `at` on that the dot shifter and earlier
 // writes leave free. Writes may be queued in any order. One that's refused changes nothing.
 pub fn Display.write(edit self, at: Int, write: Write) fails WriteError {
+  claim succeeds == (at >= @now and @has_free_cycles() and is_valid(write, @screen, @font))
+  claim if fails { identical(self, old self) }
+  claim identical(self, Display { ..old self, writer: @writer })
+
+  // Its words go after all that are due no later, and before the rest.
+  claim if succeeds {
+    @writer.words()
+      == (old @writer).words().filter(word => word.due <= at)
+        + words_of(at, write, @font)
+        + (old @writer).words().filter(word => word.due > at)
+  }
+
   @writer.add(at, write, @now, @screen, @font)
+  proof words.insertion_keeps_time_order(
+    @landed,
+    (old @writer).words(),
+    words_of(at, write, @font),
+    at,
+  )
 }
 
 // How many writes haven't finished landing.
@@ -65,11 +114,24 @@ pub fn Display.next_frame(edit self) -> Frame {
 // Runs one frame, and passes each line to `beam` as it's made, with its distance from the top. A
 // line is packed like those of a Frame. Returns the rows that were late.
 pub fn Display.scan(edit self, beam: fn(Size, [u8])) -> List<LateRow> {
+  claim @frame_number == old @frame_number + 1
+
+  // No write is lost or moved, and if one is due when the frame starts, the writer gets on.
+  claim @accepted() == (old self).accepted() and old @landed.size <= @landed.size
+  claim if (old self).is_between_frames() and (old self).has_word_due() and @has_free_cycles() {
+    old @landed.size < @landed.size
+  }
+
   picture_start = @line_start(@frame_number, 0)
 
   // The scroll and the cursor are latched once a frame, so the picture can't tear. That waits for
   // the writer's first pause, so that what's written at a frame's start shows in that frame.
-  while @now < picture_start and @writer.step(edit @memory, @now) { @now += 1 }
+  while @now < picture_start and @run_writer() {
+    decreases picture_start - @now
+    invariant @accepted() == (old self).accepted() and old @landed.size <= @landed.size
+    invariant @now - old @now == @landed.size - old @landed.size
+  }
+
   scroll = @memory.scroll
   cell_height = @font.cell.height
   screen_rows = (@height() + scroll.down).ceil_div(cell_height)
@@ -78,28 +140,62 @@ pub fn Display.scan(edit self, beam: fn(Size, [u8])) -> List<LateRow> {
 
   var late_rows = List<LateRow>()
   for screen_row in 0..screen_rows {
+    invariant @accepted() == (old self).accepted() and old @landed.size <= @landed.size
+    invariant @now == picture_start + @lines_above(screen_row, scroll) * @screen.line_cycles()
+    invariant if (old self).is_between_frames()
+        and (old self).has_word_due()
+        and @has_free_cycles() {
+      old @landed.size < @landed.size or (screen_row == 0 and @screen.line_gap > 0)
+    }
+
     arrival = @pipeline.arrive()
     if arrival is :late(progress) { late_rows.push(@report(screen_row, progress)) }
 
-    top = screen_row * cell_height - scroll.down
-    end = min(top + cell_height, @height())
-    for y in max(top, 0)..end {
-      if arrival is :ready {
-        buffer = @pipeline.buffer(screen_row)
-        @shifter.shift_line(@font.slices[y - top], buffer.cells, buffer.cursor, scroll.right)
-      } else {
-        @shifter.blank_line()
-      }
-
-      beam(y, @shifter.line())
-      @run_shifter_cycles()
-      if y == end - 1 { @pipeline.leave() }
-      @run_free_cycles(@screen.line_gap)
-    }
+    @scan_row(screen_row, arrival is :ready, scroll, beam)
   }
 
   @frame_number += 1
   late_rows
+}
+
+// Runs the lines of one row of the screen.
+fn Display.scan_row(
+  edit self,
+  screen_row: Size,
+  is_ready: Bool,
+  scroll: Scroll,
+  beam: fn(Size, [u8]),
+) {
+  spec count = old @lines_above(screen_row + 1, scroll) - old @lines_above(screen_row, scroll)
+
+  proved require @allows(scroll)
+  claim @accepted() == (old self).accepted() and old @landed.size <= @landed.size
+  claim @now == old @now + count * @screen.line_cycles()
+  claim if count > 0 and @screen.line_gap > 0 and (old self).has_word_due() {
+    old @landed.size < @landed.size
+  }
+
+  top = screen_row * @font.cell.height - scroll.down
+  end = min(top + @font.cell.height, @height())
+  for y in max(top, 0)..end {
+    invariant @accepted() == (old self).accepted() and old @landed.size <= @landed.size
+    invariant @now == old @now + (y - max(top, 0)) * @screen.line_cycles()
+    invariant if y > max(top, 0) and @screen.line_gap > 0 and (old self).has_word_due() {
+      old @landed.size < @landed.size
+    }
+
+    if is_ready {
+      buffer = @pipeline.buffer(screen_row)
+      @shifter.shift_line(@font.slices[y - top], buffer.cells, buffer.cursor, scroll.right)
+    } else {
+      @shifter.blank_line()
+    }
+
+    beam(y, @shifter.line())
+    @run_shifter_cycles()
+    if y == end - 1 { @pipeline.leave() }
+    @run_free_cycles(@screen.line_gap)
+  }
 }
 
 fn Display.report(self, screen_row: Size, progress: Progress) -> LateRow {
@@ -115,19 +211,56 @@ fn Display.run_shifter_cycles(edit self) {
 
 // The writer takes a cycle if a write is due. The fetch unit gets all of those before that at once.
 fn Display.run_free_cycles(edit self, count: Size) {
+  claim @now == old @now + count
+  claim @accepted() == (old self).accepted() and old @landed.size <= @landed.size
+  claim if count > 0 and (old self).has_word_due() { old @landed.size < @landed.size }
+
   end = @now + count
   while @now < end {
     decreases end - @now
+    invariant old @now <= @now <= end
+    invariant @accepted() == (old self).accepted() and old @landed.size <= @landed.size
+    invariant if old @now < @now and (old self).has_word_due() { old @landed.size < @landed.size }
 
     start = @now
     due = @writer.next_due() else end
-    if due > start {
-      @now = min(due, end)
-    } else {
-      @now += 1
-      _ = @writer.step(edit @memory, start)
-    }
+    if due > start { @now = min(due, end) } else { _ = @run_writer() }
 
     @pipeline.run(@memory, @now - start, has_memory: due > start)
   }
 }
+
+// Gives this cycle to the writer if a write is due, and returns whether it did.
+fn Display.run_writer(edit self) -> Bool {
+  claim result == (old self).has_word_due() and @accepted() == (old self).accepted()
+  claim @now == old @now + Int(result) and @landed.size == old @landed.size + Int(result)
+
+  if not @writer.step(edit @memory, @now) { return false }
+  @landed = proof_only(@landed + [(old @writer).words()[0]])
+  @now += 1
+  true
+}
+
+// The claims above use these definitions, which are never compiled.
+
+// The words of every write that was accepted, in the order that they land.
+spec fn Display.accepted(self) -> List<Word> { @landed + @writer.words() }
+
+spec fn Display.has_word_due(self) -> Bool {
+  @writer.words().first() is some(word) and word.due <= @now
+}
+
+spec fn Display.has_free_cycles(self) -> Bool { @screen.line_gap > 0 or @screen.blank_lines > 0 }
+
+spec fn Display.is_between_frames(self) -> Bool {
+  lines = @screen.blank_lines + @screen.rows * @font.cell.height
+  @now == @frame_number * (lines * (@screen.columns + 1 + @screen.line_gap))
+}
+
+// How many of the picture's lines are above a row of the screen.
+spec fn Display.lines_above(self, screen_row: Int, scroll: Scroll) -> Int {
+  min(max(screen_row * @font.cell.height - scroll.down, 0), @screen.rows * @font.cell.height)
+}
+
+// Whether a scroll cuts less than a whole row off the top.
+spec fn Display.allows(self, scroll: Scroll) -> Bool { 0 <= scroll.down < @font.cell.height }

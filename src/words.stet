@@ -5,9 +5,11 @@ import ./font { Font, Tile, space }
 import ./screen { Screen }
 import ./writer { Memory, Place, Row, Scroll, Write }
 
+pub data Link { row: Int, next: Int? }
+
 pub spec type Store =
   | letter(Int, Int, Tile)  // A row, a column and what goes there.
-  | link(Int, Int?)
+  | link(Link)
   | cursor(Place?)
   | scroll(Scroll)
 
@@ -46,7 +48,7 @@ pub spec fn words_of(due: Int, write: Write, font: Font) -> List<Word> {
         ),
       })
     }
-    :link(row, next) => [Word { due, store: :link(row, next) }]
+    :link(row, next) => [Word { due, store: :link(Link { row, next }) }]
     :cursor(place) => [Word { due, store: :cursor(place) }]
     :scroll(scroll) => [Word { due, store: :scroll(scroll) }]
   }
@@ -61,11 +63,54 @@ internal spec fn stored(memory: Memory, store: Store) -> Memory {
       after = Row { ..before, letters: before.letters.with_item_at(column, tile) }
       Memory { ..memory, rows: memory.rows.with_item_at(row, after) }
     }
-    :link(row, next) => {
+    :link(Link { row, next }) => {
       before = memory.rows.get(row) else return memory
       Memory { ..memory, rows: memory.rows.with_item_at(row, Row { ..before, next }) }
     }
     :cursor(cursor) => Memory { ..memory, cursor }
     :scroll(scroll) => Memory { ..memory, scroll }
   }
+}
+
+// The memory after some words have landed, one after another.
+internal spec fn all_stored(memory: Memory, words: [Word]) -> Memory {
+  last = words.last() else return memory
+  stored(all_stored(memory, words[..words.size - 1]), last.store)
+}
+
+pub spec fn are_in_time_order(words: [Word]) -> Bool {
+  every j, later in words {
+    every i in 0..j { words[i].due <= later.due }
+  }
+}
+
+pub proof fn insertion_keeps_time_order(landed: [Word], waiting: [Word], added: [Word], due: Int) {
+  spec early = waiting.filter(word => word.due <= due)
+  spec late = waiting.filter(word => word.due > due)
+
+  require are_in_time_order(landed + waiting)
+  require every word in landed { word.due <= due }
+  require every word in added { word.due == due }
+
+  claim are_in_time_order(landed + (early + added + late))
+
+  prove every j, later in waiting { (landed + waiting)[landed.size + j] == later }
+  prove are_in_time_order(landed) and are_in_time_order(waiting)
+  prove are_in_time_order(early) and are_in_time_order(late)
+  prove every earlier in landed {
+    every later in waiting { earlier.due <= later.due }
+  }
+
+  joining_keeps_time_order(early, added)
+  joining_keeps_time_order(early + added, late)
+  joining_keeps_time_order(landed, early + added + late)
+}
+
+proof fn joining_keeps_time_order(first: [Word], second: [Word]) {
+  require are_in_time_order(first), are_in_time_order(second)
+  require every earlier in first {
+    every later in second { earlier.due <= later.due }
+  }
+
+  claim are_in_time_order(first + second)
 }

@@ -4,7 +4,7 @@ part proofs/writer
 
 import ./font { Font, Tile, space }
 import ./screen { Cycle, Screen }
-import ./words { Word, is_valid, stored, words_of }
+import ./words { Link, Word, is_valid, stored, words_of }
 
 // A cell in memory. Rows and columns count from 0.
 pub data Place { row: Int, column: Int }
@@ -241,7 +241,7 @@ spec fn Change.words(self, due: Int) -> List<Word> {
       due,
       store: :letter(place.row, place.column + at, letters.get(at) else space),
     })
-    :link(row, next) => [Word { due, store: :link(row, next) }]
+    :link(row, next) => [Word { due, store: :link(Link { row, next }) }]
     :cursor(place) => [Word { due, store: :cursor(place) }]
     :scroll(scroll) => [Word { due, store: :scroll(scroll) }]
   }

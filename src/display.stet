@@ -1,10 +1,15 @@
 // The console as a whole. It moves the beam, and hands out each memory cycle: to the dot shifter in
 // its fixed slots, or else to the writer if a write is due, or else to the fetch unit.
 
+part proofs/display
+
+import ./dots { is_blank, is_lit, is_window, row_dot, shaped_dot }
+import ./fetches { Fetch, additions_add_up, adds_only_from, cursor_in, follow_links, linked_row }
 import ./font { Font }
 import ./frame { Frame, LateRow }
 import ./pipeline { Pipeline, Progress }
 import ./screen { Cycle, Screen }
+import ./shapes { Lettering }
 import ./shifter { Shifter }
 import ./words { Word, all_stored, are_in_time_order, is_valid, words_of }
 import ./writer { Memory, Scroll, Write, WriteError, Writer }
@@ -25,18 +30,33 @@ pub type Display {
   // For claims: the memory as it was switched on, and every word that has landed since.
   first_memory: ProofOnly<Memory>,
   landed: ProofOnly<List<Word>> = proof_only([]),
+
+  // For claims: the words that had landed when the latest frame was latched, and its lines.
+  latched: ProofOnly<List<Word>> = proof_only([]),
+  lines: ProofOnly<List<List<u8>>> = proof_only([]),
 }
   // Only writes change the memory. They land in order of time, and none before its time.
   claim @memory == all_stored(@first_memory, @landed)
   claim are_in_time_order(@accepted())
   claim every word in @landed { word.due < @now }
 
+  // Unless a write has landed since the latch, the rows that were read are those in memory.
+  claim @latched.size <= @landed.size and @latched == @landed[..@latched.size]
+  claim if @latched.size == @landed.size { adds_only_from(@memory, [], @pipeline.fetches) }
+
+  // Each row that's read is the one that the link above it led to.
+  claim follow_links(@pipeline.top, @pipeline.fetches)
+
   // Callers only see it between two frames.
   claim every pub method {
     if (old self).is_between_frames() { @is_between_frames() }
   }
 
+  // Its parts agree with the font, the screen and the time.
   claim @pipeline.is_sound() and @shifter.cell_width == @font.cell.width
+  claim @shifter.line_width == @screen.columns * @font.cell.width
+  claim @pipeline.rules == @font.rules
+    and @pipeline.row_length() == @screen.columns + @screen.extra_columns
   claim @writer.has_begun_by(@now)
   claim @allows(@memory.scroll)
   claim every word in @writer.words() {
@@ -104,6 +124,12 @@ pub fn Display.pending_writes(self) -> Size { @writer.pending() }
 
 // Runs one frame, and collects its lines for the caller.
 pub fn Display.next_frame(edit self) -> Frame {
+  claim result.number == old @frame_number
+  claim result.width == @screen.columns * @font.cell.width and result.height == @lines.size
+  claim every y, line in @lines {
+    @is_right(y, line, @latched_memory().scroll, result.late_rows)
+  }
+
   number = @frame_number
   var dots = List<u8>()
   dots.reserve(@width().ceil_div(8) * @height())
@@ -116,8 +142,17 @@ pub fn Display.next_frame(edit self) -> Frame {
 pub fn Display.scan(edit self, beam: fn(Size, [u8])) -> List<LateRow> {
   claim @frame_number == old @frame_number + 1
 
+  // The scroll and the cursor are those that memory had at one moment of this frame.
+  claim old @landed.size <= @latched.size
+  claim @pipeline.top == @latched_memory().scroll.top
+    and @pipeline.cursor == @latched_memory().cursor
+
+  // Each line is a window on its shaped row, or else is blank because it's reported or has no row.
+  claim @lines.size == @screen.rows * @font.cell.height
+  claim every y, line in @lines { @is_right(y, line, @latched_memory().scroll, result) }
+
   // No write is lost or moved, and if one is due when the frame starts, the writer gets on.
-  claim @accepted() == (old self).accepted() and old @landed.size <= @landed.size
+  claim @keeps_writes_of(old self)
   claim if (old self).is_between_frames() and (old self).has_word_due() and @has_free_cycles() {
     old @landed.size < @landed.size
   }
@@ -128,19 +163,21 @@ pub fn Display.scan(edit self, beam: fn(Size, [u8])) -> List<LateRow> {
   // the writer's first pause, so that what's written at a frame's start shows in that frame.
   while @now < picture_start and @run_writer() {
     decreases picture_start - @now
-    invariant @accepted() == (old self).accepted() and old @landed.size <= @landed.size
+    invariant @keeps_writes_of(old self)
     invariant @now - old @now == @landed.size - old @landed.size
   }
 
   scroll = @memory.scroll
+  spec cursor = @memory.cursor
   cell_height = @font.cell.height
   screen_rows = (@height() + scroll.down).ceil_div(cell_height)
   @pipeline.start_frame(scroll.top, @memory.cursor, screen_rows)
+  (@latched, @lines) = (@landed, proof_only([]))
   @run_free_cycles(picture_start - @now)
 
   var late_rows = List<LateRow>()
   for screen_row in 0..screen_rows {
-    invariant @accepted() == (old self).accepted() and old @landed.size <= @landed.size
+    invariant @keeps_writes_of(old self)
     invariant @now == picture_start + @lines_above(screen_row, scroll) * @screen.line_cycles()
     invariant if (old self).is_between_frames()
         and (old self).has_word_due()
@@ -148,10 +185,23 @@ pub fn Display.scan(edit self, beam: fn(Size, [u8])) -> List<LateRow> {
       old @landed.size < @landed.size or (screen_row == 0 and @screen.line_gap > 0)
     }
 
+    invariant @pipeline.top == scroll.top and @pipeline.cursor == cursor
+    invariant @pipeline.reached == screen_row and @lines.size == @lines_above(screen_row, scroll)
+    invariant every late in late_rows { late.screen_row < screen_row }
+    invariant every y, line in @lines { @is_final(y, line, scroll, late_rows) }
+
+    spec before = self
+    spec reported = late_rows
     arrival = @pipeline.arrive()
     if arrival is :late(progress) { late_rows.push(@report(screen_row, progress)) }
 
     @scan_row(screen_row, arrival is :ready, scroll, beam)
+    prove every y, line in @lines { @is_final(y, line, scroll, late_rows) } by {
+      row_of_line(y, scroll.down, cell_height, screen_row)
+      if y < before.lines.size {
+        final_lines_stay(before, self, y, line, scroll, reported, late_rows)
+      }
+    }
   }
 
   @frame_number += 1
@@ -168,8 +218,20 @@ fn Display.scan_row(
 ) {
   spec count = old @lines_above(screen_row + 1, scroll) - old @lines_above(screen_row, scroll)
 
-  proved require @allows(scroll)
-  claim @accepted() == (old self).accepted() and old @landed.size <= @landed.size
+  proved require @allows(scroll) and @lines.size == @lines_above(screen_row, scroll)
+  proved require @pipeline.reached == screen_row + 1
+  proved require if is_ready { @pipeline.keeps(screen_row) }
+  claim @pipeline.goes_on_from(old @pipeline) and @pipeline.reached == screen_row + 1
+  claim (old @lines).is_prefix_of(@lines) and @lines.size == old @lines.size + count
+  claim every y in old @lines.size..@lines.size {
+    if is_ready {
+      (old self).shows(screen_row, scroll, y, @lines[y])
+    } else {
+      is_blank(@lines[y], @shifter.line_width)
+    }
+  }
+
+  claim @keeps_writes_of(old self)
   claim @now == old @now + count * @screen.line_cycles()
   claim if count > 0 and @screen.line_gap > 0 and (old self).has_word_due() {
     old @landed.size < @landed.size
@@ -178,24 +240,52 @@ fn Display.scan_row(
   top = screen_row * @font.cell.height - scroll.down
   end = min(top + @font.cell.height, @height())
   for y in max(top, 0)..end {
-    invariant @accepted() == (old self).accepted() and old @landed.size <= @landed.size
+    invariant @keeps_writes_of(old self)
     invariant @now == old @now + (y - max(top, 0)) * @screen.line_cycles()
     invariant if y > max(top, 0) and @screen.line_gap > 0 and (old self).has_word_due() {
       old @landed.size < @landed.size
     }
 
+    invariant @pipeline.goes_on_from(old @pipeline) and @pipeline.reached == screen_row + 1
+    invariant if is_ready and y < end { @pipeline.keeps(screen_row) }
+    invariant (old @lines).is_prefix_of(@lines) and @lines.size == old @lines.size + y - max(top, 0)
+    invariant every above in old @lines.size..@lines.size {
+      if is_ready {
+        (old self).shows(screen_row, scroll, above, @lines[above])
+      } else {
+        is_blank(@lines[above], @shifter.line_width)
+      }
+    }
+
     if is_ready {
       buffer = @pipeline.buffer(screen_row)
       @shifter.shift_line(@font.slices[y - top], buffer.cells, buffer.cursor, scroll.right)
+      proof tiles_make_window(
+        @shifter.line(),
+        @shifter.line_width,
+        @font,
+        @lettering(@pipeline.fetches[screen_row]),
+        buffer.cells,
+        scroll.right,
+        y - top,
+      )
     } else {
       @shifter.blank_line()
     }
 
-    beam(y, @shifter.line())
+    @send_line(y, beam)
     @run_shifter_cycles()
     if y == end - 1 { @pipeline.leave() }
     @run_free_cycles(@screen.line_gap)
   }
+}
+
+// Hands the shifter's line to the caller. What's claimed of a frame's lines is claimed of these.
+fn Display.send_line(edit self, y: Size, beam: fn(Size, [u8])) {
+  proved require y == @lines.size
+
+  beam(y, @shifter.line())
+  @lines = proof_only(@lines + [@shifter.line()])
 }
 
 fn Display.report(self, screen_row: Size, progress: Progress) -> LateRow {
@@ -205,28 +295,32 @@ fn Display.report(self, screen_row: Size, progress: Progress) -> LateRow {
 
 // While the shifter has the memory, only the shaper can work.
 fn Display.run_shifter_cycles(edit self) {
+  claim @pipeline.has_run_from(old @pipeline)
+
   @pipeline.run(@memory, @screen.shifter_cycles(), has_memory: false)
   @now += @screen.shifter_cycles()
 }
 
 // The writer takes a cycle if a write is due. The fetch unit gets all of those before that at once.
 fn Display.run_free_cycles(edit self, count: Size) {
-  claim @now == old @now + count
-  claim @accepted() == (old self).accepted() and old @landed.size <= @landed.size
+  claim @now == old @now + count and @pipeline.has_run_from(old @pipeline)
+  claim @keeps_writes_of(old self)
   claim if count > 0 and (old self).has_word_due() { old @landed.size < @landed.size }
 
   end = @now + count
   while @now < end {
     decreases end - @now
-    invariant old @now <= @now <= end
-    invariant @accepted() == (old self).accepted() and old @landed.size <= @landed.size
+    invariant old @now <= @now <= end and @pipeline.has_run_from(old @pipeline)
+    invariant @keeps_writes_of(old self)
     invariant if old @now < @now and (old self).has_word_due() { old @landed.size < @landed.size }
 
     start = @now
     due = @writer.next_due() else end
     if due > start { @now = min(due, end) } else { _ = @run_writer() }
 
+    spec fetched = @pipeline.fetches
     @pipeline.run(@memory, @now - start, has_memory: due > start)
+    proof additions_add_up(@memory, [], fetched, @pipeline.fetches)
   }
 }
 
@@ -243,8 +337,50 @@ fn Display.run_writer(edit self) -> Bool {
 
 // The claims above use these definitions, which are never compiled.
 
+// Whether a line of the picture is what the designer should see there.
+spec fn Display.is_right(self, y: Int, line: [u8], scroll: Scroll, late_rows: [LateRow]) -> Bool {
+  screen_row = (y + scroll.down) / @font.cell.height
+  rows = @pipeline.fetches
+  has_no_row = rows.size <= screen_row and linked_row(@pipeline.top, rows, rows.size) is none
+  if has_no_row or late_rows.any(late => late.screen_row == screen_row) {
+    is_blank(line, @screen.columns * @font.cell.width)
+  } else {
+    @shows(screen_row, scroll, y, line)
+  }
+}
+
+// Whether a line shows the letters that were read for a row of the screen, moved by the scroll.
+spec fn Display.shows(self, screen_row: Int, scroll: Scroll, y: Int, line: [u8]) -> Bool {
+  fetch = @pipeline.fetches.get(screen_row) else return false
+  y_in_row = y + scroll.down - screen_row * @font.cell.height
+  fetch.letters.size == @screen.columns + @screen.extra_columns
+    and is_window(
+      line,
+      @screen.columns * @font.cell.width,
+      @font,
+      @lettering(fetch),
+      scroll.right,
+      y_in_row,
+    )
+}
+
+spec fn Display.lettering(self, fetch: Fetch) -> Lettering {
+  Lettering {
+    rules: @font.rules,
+    letters: fetch.letters,
+    cursor: cursor_in(@pipeline.cursor, fetch.row),
+  }
+}
+
+spec fn Display.latched_memory(self) -> Memory { all_stored(@first_memory, @latched) }
+
 // The words of every write that was accepted, in the order that they land.
 spec fn Display.accepted(self) -> List<Word> { @landed + @writer.words() }
+
+// Whether it has the same words in the same order, and all that had landed still have.
+spec fn Display.keeps_writes_of(self, before: Display) -> Bool {
+  @accepted() == before.accepted() and before.landed.size <= @landed.size
+}
 
 spec fn Display.has_word_due(self) -> Bool {
   @writer.words().first() is some(word) and word.due <= @now
@@ -262,5 +398,8 @@ spec fn Display.lines_above(self, screen_row: Int, scroll: Scroll) -> Int {
   min(max(screen_row * @font.cell.height - scroll.down, 0), @screen.rows * @font.cell.height)
 }
 
-// Whether a scroll cuts less than a whole row off the top.
-spec fn Display.allows(self, scroll: Scroll) -> Bool { 0 <= scroll.down < @font.cell.height }
+// Whether a scroll cuts less than a whole row off the top, and stays within the rows' length.
+spec fn Display.allows(self, scroll: Scroll) -> Bool {
+  0 <= scroll.down < @font.cell.height
+    and 0 <= scroll.right <= @screen.extra_columns * @font.cell.width
+}

@@ -1,7 +1,8 @@
 // Where each dot is in a tile, a row and a packed line. Claims use these definitions, which are
 // never compiled.
 
-import ./font { CellWidth }
+import ./font { CellWidth, Font }
+import ./shapes { Lettering }
 
 // Whether a line of a tile is lit, x dots from its left.
 pub spec fn is_inked(slice: u32, width: Int, x: Int) -> Bool { has_bit(slice, width - 1 - x) }
@@ -21,4 +22,31 @@ pub spec fn is_lit(line: [u8], x: Int) -> Bool {
 pub spec fn row_dot(slices: [u32], cells: [u32], cursor: Int?, width: CellWidth, x: Int) -> Bool {
   slice = slices.get(cells.get(x / width) else 0) else 0
   is_inked(slice, width, x % width) != (cursor == x / width)
+}
+
+// Whether a line of a row of letters is lit, x dots from the row's start, once it has been shaped.
+internal spec fn shaped_dot(font: Font, row: Lettering, y: Int, x: Int) -> Bool {
+  column = x / font.cell.width
+  slices = font.slices.get(y) else []
+  is_inked(slices.get(row.tile_at(column)) else 0, font.cell.width, x % font.cell.width)
+    != (row.cursor == column)
+}
+
+// Whether a packed line has `width` dots of line y of a row, from `left` on, and nothing else.
+internal spec fn is_window(
+  line: [u8],
+  width: Int,
+  font: Font,
+  row: Lettering,
+  left: Int,
+  y: Int,
+) -> Bool {
+  opaque
+  line.size == width.ceil_div(8) and every x in 0..8 * line.size {
+    is_lit(line, x) == (x < width and shaped_dot(font, row, y, left + x))
+  }
+}
+
+pub spec fn is_blank(line: [u8], width: Int) -> Bool {
+  line.size == width.ceil_div(8) and every byte in line { byte == 0 }
 }

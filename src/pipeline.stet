@@ -79,7 +79,7 @@ internal fn Pipeline.start_frame(edit self, top: Int, cursor: Place?, screen_row
 // there's nothing more to do in them.
 internal fn Pipeline.run(edit self, memory: Memory, cycles: Size, has_memory: Bool) {
   proved require @is_sound()
-  claim @is_sound() and @goes_on_from(old self) and @reached == old @reached and @open == old @open
+  claim @is_sound() and @has_run_from(old self)
 
   // The buffer under the beam is left alone.
   claim @keeps_buffers_of(old self)
@@ -91,11 +91,7 @@ internal fn Pipeline.run(edit self, memory: Memory, cycles: Size, has_memory: Bo
   var left = cycles
   while left > 0 and @screen_row < @open and @row is some(row) {
     decreases left
-    invariant @is_sound()
-      and @goes_on_from(old self)
-      and @reached == old @reached
-      and @open == old @open
-    invariant @keeps_buffers_of(old self)
+    invariant @is_sound() and @has_run_from(old self)
     invariant adds_only_from(memory, old @fetches, @fetches)
     invariant has_memory or @fetches == old @fetches
 
@@ -120,8 +116,8 @@ internal fn Pipeline.run(edit self, memory: Memory, cycles: Size, has_memory: Bo
 
 fn Pipeline.read_link(edit self, memory: Memory, row: Int) {
   proved require @is_sound() and @link is :unread and @row == row and @screen_row < @open
-  claim @is_sound() and @goes_on_from(old self) and @reached == old @reached and @open == old @open
-  claim @keeps_buffers_of(old self) and adds_only_from(memory, old @fetches, @fetches)
+  claim @is_sound() and @has_run_from(old self)
+  claim adds_only_from(memory, old @fetches, @fetches)
 
   next = memory.rows[row].next
   @fetches = proof_only(@fetches + [Fetch { row, next, letters: [] }])
@@ -200,7 +196,7 @@ internal fn Pipeline.arrive(edit self) -> Arrival {
 
   // A row is only drawn if it's whole, and only left out unreported if the links have ended.
   claim match result {
-    :ready => old @reached < @screen_row and @holds(old @reached)
+    :ready => @keeps(old @reached)
     :past_last_row => @row is none and @screen_row <= old @reached
     :late(progress) => old @screen_row <= old @reached
       and progress.row == linked_row(@top, @fetches[..old @screen_row], old @reached)
@@ -296,4 +292,17 @@ internal spec fn Pipeline.keeps_buffers_of(self, before: Pipeline) -> Bool {
   every screen_row in max(before.open - 2, 0)..before.screen_row {
     @buffers[screen_row % 2] == before.buffers[screen_row % 2]
   }
+}
+
+// Whether cycles have been run since `before`, while the beam stayed on its row.
+internal spec fn Pipeline.has_run_from(self, before: Pipeline) -> Bool {
+  @goes_on_from(before)
+    and @keeps_buffers_of(before)
+    and @reached == before.reached
+    and @open == before.open
+}
+
+// Whether a row is whole in its buffer, which no other row may have until the beam leaves it.
+internal spec fn Pipeline.keeps(self, screen_row: Int) -> Bool {
+  @open - 2 <= screen_row < @screen_row and @holds(screen_row)
 }

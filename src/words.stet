@@ -5,6 +5,7 @@ import ./font { Font, Tile, space }
 import ./screen { Screen }
 import ./writer { Memory, Place, Row, Scroll, Write }
 
+// Unlike a spec type's, these numbers are known to fit in memory.
 pub data Link { row: Int, next: Int? }
 
 pub spec type Store =

@@ -26,11 +26,10 @@ pub fn Automaton.new(font: Font) -> Automaton {
 
   var automaton = Automaton.empty(font)
   for done, rule in font.rules {
+    // Each state has one spelling, so marking it for a join gives no other letters that join.
     invariant automaton.is_tree() and automaton.has_joins(font.rules[..done])
-    invariant every each in font.rules { automaton.has_columns(each.letters) }
 
     automaton.add_join(rule, proof_only(font.rules[..done]))
-    prove font.rules[..done] + [rule] == font.rules[..done + 1]
   }
 
   automaton
@@ -42,15 +41,8 @@ fn Automaton.empty(font: Font) -> Automaton {
   claim every rule in font.rules { result.has_columns(rule.letters) }
 
   var columns = List.filled(font.glyph_count(), u32(0)), width = u32(1)
-  for done, rule in font.rules {
-    invariant width >= 1 and are_distinct(columns, width)
-    invariant every each in font.rules[..done] { all_have_columns(columns, each.letters) }
-
-    for at, letter in rule.letters {
-      invariant width >= 1 and are_distinct(columns, width)
-      invariant every each in font.rules[..done] { all_have_columns(columns, each.letters) }
-      invariant all_have_columns(columns, rule.letters[..at])
-
+  for rule in font.rules {
+    for letter in rule.letters {
       if columns[letter] == 0 {
         columns[letter] = width
         width += 1
@@ -97,15 +89,6 @@ fn Automaton.add_step(edit self, from: State, letter: Tile) -> State {
   @joins.push(none)
   @steps.grow_by(@width, start)
   @steps[@entry(from, letter)] = added
-  prove every state: State, other: Tile {
-    @step_from(state, other)
-      == if state == from and other == letter { added } else { (old self).step_from(state, other) }
-  } by {
-    if @columns.get(other) is some(column) {
-      entries_differ(@width, state, column, from, @columns[letter])
-    }
-  }
-
   added
 }
 

@@ -188,6 +188,8 @@ pub fn Display.scan(edit self, beam: fn(Size, [u8])) -> List<LateRow> {
     invariant @pipeline.top == scroll.top and @pipeline.cursor == cursor
     invariant @pipeline.reached == screen_row and @lines.size == @lines_above(screen_row, scroll)
     invariant every late in late_rows { late.screen_row < screen_row }
+
+    // The lines so far are right, whatever is read and reported for the rows below them.
     invariant every y, line in @lines { @is_final(y, line, scroll, late_rows) }
 
     spec before = self

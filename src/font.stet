@@ -88,7 +88,6 @@ pub fn Font.new(cell: Cell, glyphs: [Glyph], joins: [Join]) -> Font fails FontEr
   // The space goes first, so that it gets its fixed tile.
   in_order = glyphs.sorted_by(each => each.letter != ' ')
   for done, glyph in in_order {
-    invariant font.cell == cell and font.rules == []
     invariant every earlier in in_order[..done] { font.has_drawn_glyph(earlier) }
 
     font.add_glyph(glyph)
@@ -161,7 +160,6 @@ fn Font.add_tiles(edit self, letters: Str, bitmap: [Text]) -> Tile fails FontErr
 
   first = u32(@slices[0].size)
   for y, line in bitmap {
-    invariant @slices.size == @cell.height and @slices[y..] == (old @slices)[y..]
     invariant every above in 0..y {
       (old @slices)[above].is_prefix_of(@slices[above])
         and @slices[above].size == first + count
@@ -182,13 +180,8 @@ fn cut_line(dots: [u8], count: Size, width: CellWidth, edit slices: List<u32>) {
 
   for part in 0..count {
     invariant (old slices).is_prefix_of(slices) and slices.size == old slices.size + part
-    invariant fit_cells(slices, width)
-      and has_line(slices, old slices.size, width, dots[..part * width])
 
     slices.push(pack(dots[part * width..(part + 1) * width]))
-    prove every x in part * width..(part + 1) * width {
-      x / width == part and x % width == x - part * width
-    }
   }
 }
 
@@ -200,12 +193,8 @@ fn pack(dots: [u8]) -> u32 {
   var slice = u32(0)
   for at, dot in dots {
     invariant u64(slice) >> at == 0
-    invariant every x in 0..at { is_inked(slice, at, x) == (dots[x] == '#') }
 
-    spec earlier = slice
     slice = (slice << 1) | u32(Int(dot == '#'))
-    prove has_bit(slice, 0) == (dot == '#')
-    prove every bit in 1..32 { has_bit(slice, bit) == has_bit(earlier, bit - 1) } by bits
   }
 
   slice

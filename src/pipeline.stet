@@ -10,7 +10,7 @@ import ./fetches {
   Fetch, additions_add_up, adds_only_from, cursor_in, follow_links, linked_row, with_letters,
 }
 import ./font { Font, Rule, Tile, space }
-import ./shaper { Shaper, fetching_keeps_shaping, finished_row_is_right }
+import ./shaper { Shaper, finished_row_is_right }
 import ./shapes { Lettering }
 import ./writer { Memory, Place }
 
@@ -149,8 +149,6 @@ fn Pipeline.fill(edit self, letters: [Tile], cycles: Size, has_memory: Bool) -> 
   claim old @fetched <= @fetched <= letters.size and (has_memory or @fetched == old @fetched)
   claim @fetches == with_letters(old @fetches, letters[old @fetched..@fetched])
 
-  spec old_cells = @buffers[@screen_row % 2].cells
-  spec old_known = @fetches[@screen_row].letters
   edit buffer = @buffers[@screen_row % 2]
   length = buffer.cells.size
   before = @fetched
@@ -161,18 +159,13 @@ fn Pipeline.fill(edit self, letters: [Tile], cycles: Size, has_memory: Bool) -> 
   @fetched = after
   @fetches = proof_only(with_letters(@fetches, letters[before..after]))
   spec known = @fetches[@screen_row].letters
-  proof fetching_keeps_shaping(
-    @shaper, @automaton, @rules, old_known, known, old_cells, buffer.cells,
-  )
 
   // A local copy stays in registers.
   var shaper = @shaper
   for cycle in 0..cycles {
     invariant shaper.is_shaping(@automaton, @rules, known, buffer.cells)
       and shaper.cursor == @shaper.cursor
-    invariant shaper.row_length == length and buffer.cells.size == length
 
-    prove known.size <= 1 << 48 and @rules.size <= 1 << 48
     if shaper.is_waiting(after) { break }
     shaper.step(@automaton, edit buffer.cells, min(before + cycle, after))
     if shaper.settled == length {

@@ -6,7 +6,7 @@
 
 part proofs/shaper
 
-import ./automaton { Automaton, State, finds_join, start }
+import ./automaton { Automaton, State, start }
 import ./font { Rule, Tile }
 import ./shapes { Lettering }
 
@@ -105,8 +105,6 @@ pub inline fn Shaper.step(edit self, automaton: Automaton, edit cells: [Tile], f
           automaton.state_after(letters, @settled, end) is none
         }
       }
-    } by {
-      dead_ends_stay_dead(automaton, letters, @settled, @probe + 1)
     }
 
     @settle(edit cells)

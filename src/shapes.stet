@@ -98,10 +98,6 @@ pub proof fn joins_are_whole(row: Lettering, column: Int) {
       and every cell in from..to { row.tile_at(cell) == rule.first_tile + cell - from }
   }
 
-  prove every cell in 0..=column {
-    row.shape_start(row.shape_start(cell)) == row.shape_start(cell)
-  }
-
   shapes_abut(row, from)
 }
 

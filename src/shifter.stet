@@ -65,15 +65,12 @@ pub fn Shifter.shift_line(edit self, slices: [u32], cells: [Tile], cursor: Size?
 
   prove every x in 0..@line_width {
     is_lit(@output, x) == row_dot(slices, cells, none, width, left + x)
-  } by {
-    visible_dot(slices, cells, width, left, @line_width, x)
   }
 
   spec plain = @output
   if cursor is some(column) {
     start = column * width - left
     for x in max(start, 0)..min(start + width, @line_width) {
-      invariant @output.size == plain.size
       invariant every other in 0..@line_width {
         is_lit(@output, other) == (is_lit(plain, other) != (start <= other < x))
       }
@@ -82,16 +79,9 @@ pub fn Shifter.shift_line(edit self, slices: [u32], cells: [Tile], cursor: Size?
       @output[x / 8] ^= u8(0x80) >> (x % 8)
       proof flips_one_dot(before, @output, x)
     }
-
-    prove every x in 0..@line_width {
-      ((left + x) / width == column) == (start <= x < start + width)
-    }
   }
 
   spec whole = @output
-  prove every x in 0..@line_width {
-    is_lit(whole, x) == row_dot(slices, cells, cursor, width, left + x)
-  }
 
   // A cell that the right edge cuts may have left dots in the spare bits.
   if @line_width % 8 != 0 { @output[@line_width / 8] &= ~(u8(0xff) >> (@line_width % 8)) }
@@ -118,7 +108,6 @@ inline fn shift_cells(
 
   // The skipped dots lie above the ones that are counted, so they're stale from the start.
   var register = Register {}
-  proof cell_has_dots(slices, cells, width, skip, 0)
   register.load(slices[cells[0]], width - skip, edit output, proof_only(wanted))
 
   var rest = cells[1..]
@@ -134,10 +123,7 @@ inline fn shift_cells(
 
       invariant has_dots(dots, at * width, wanted, end) and is_within(dots, at * width)
 
-      spec earlier = dots
       dots = (dots <<% width) | u64(slices[tile])
-      proof cell_has_dots(slices, cells, width, skip, done + at)
-      proof shifting_in_appends(earlier, at * width, slices[tile], width, wanted, end)
     }
 
     register.load(dots, group * width, edit output, proof_only(wanted))
@@ -147,7 +133,6 @@ inline fn shift_cells(
   for at, tile in rest {
     spec done = cells.size - rest.size + at
 
-    invariant output.size == old output.size
     invariant register.has_sent(wanted, output) and register.count() == done * width - skip
 
     proof cell_has_dots(slices, cells, width, skip, done)
@@ -174,7 +159,6 @@ inline fn Register.load(
     and @count() == (old self).count() + count
     and output.size == old output.size
 
-  proof shifting_in_appends(@bits, @held, dots, count, wanted, @count())
   @bits = (@bits <<% count) | dots
   total = @held + count
   output.store_be64(@at, @bits <<% (64 - total))

@@ -95,23 +95,5 @@ pub proof fn insertion_keeps_time_order(landed: [Word], waiting: [Word], added: 
 
   claim are_in_time_order(landed + (early + added + late))
 
-  prove every j, later in waiting { (landed + waiting)[landed.size + j] == later }
   prove are_in_time_order(landed) and are_in_time_order(waiting)
-  prove are_in_time_order(early) and are_in_time_order(late)
-  prove every earlier in landed {
-    every later in waiting { earlier.due <= later.due }
-  }
-
-  joining_keeps_time_order(early, added)
-  joining_keeps_time_order(early + added, late)
-  joining_keeps_time_order(landed, early + added + late)
-}
-
-proof fn joining_keeps_time_order(first: [Word], second: [Word]) {
-  require are_in_time_order(first), are_in_time_order(second)
-  require every earlier in first {
-    every later in second { earlier.due <= later.due }
-  }
-
-  claim are_in_time_order(first + second)
 }

@@ -124,7 +124,6 @@ internal fn Writer.pending(self) -> Size {
 internal fn Writer.next_due(self) -> Cycle? {
   claim result == @words().first()?.due
 
-  proof root_is_first(@jobs.items(), @queue)
   proof first_job_has_first_words(@queue)
   @jobs.peek()?.due
 }

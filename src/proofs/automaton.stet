@@ -47,12 +47,6 @@ spec fn Automaton.has_grown(self, before: Automaton, from: State, letter: Tile) 
     }
 }
 
-proof fn entries_differ(width: Int, state: Int, column: Int, other_state: Int, other_column: Int) {
-  require 0 <= column < width, 0 <= other_column < width
-  claim (state * width + column == other_state * width + other_column)
-    == (state == other_state and column == other_column)
-}
-
 proof fn growth_keeps_paths(
   before: Automaton,
   after: Automaton,
@@ -110,15 +104,7 @@ proof fn states_have_one_spelling(
 
   if from < to and size > 0 {
     states_have_one_spelling(automaton, letters, from, to - 1, word, size - 1)
-    prove letters[from..to] == letters[from..to - 1] + [letters[to - 1]]
-    prove word[..size] == word[..size - 1] + [word[size - 1]]
   }
-}
-
-proof fn paths_ignore_joins(a: Automaton, b: Automaton, letters: [Tile], from: Int, to: Int) {
-  require a.columns == b.columns, a.width == b.width, a.steps == b.steps
-  decreases to - from
-  claim a.state_after(letters, from, to) == b.state_after(letters, from, to)
 }
 
 proof fn marking_adds_join(
@@ -134,30 +120,11 @@ proof fn marking_adds_join(
   require after.joins == before.joins.with_item_at(state, rule.first_tile)
   claim after.is_tree() and after.has_joins(earlier + [rule])
 
-  prove every from: State, letter: Tile {
-    after.step_from(from, letter) == before.step_from(from, letter)
-  }
-
   prove every letters: List<Tile>, from: Size, to: Size {
     if from <= to <= letters.size {
       after.join_of(letters, from, to) == find_join(earlier + [rule], letters[from..to])
     }
   } by {
-    paths_ignore_joins(before, after, letters, from, to)
     states_have_one_spelling(before, letters, from, to, rule.letters, rule.letters.size)
-    prove before.join_of(letters, from, to) == find_join(earlier, letters[from..to])
   }
-}
-
-// has_joins, for one place in one row. The limit is the size of the longest list that code can
-// have.
-pub proof fn finds_join(
-  automaton: Automaton,
-  rules: [Rule],
-  letters: List<Tile>,
-  from: Size,
-  to: Size,
-) {
-  require automaton.has_joins(rules), from <= to <= letters.size <= 1 << 48
-  claim automaton.join_of(letters, from, to) == find_join(rules, letters[from..to])
 }

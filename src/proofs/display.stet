@@ -55,11 +55,4 @@ proof fn tiles_make_window(
   }
 
   claim is_window(line, width, font, row, left, y)
-
-  prove every x in 0..width {
-    row_dot(font.slices[y], cells, row.cursor, font.cell.width, left + x)
-      == shaped_dot(font, row, y, left + x)
-  } by {
-    prove 0 <= (left + x) / font.cell.width < cells.size
-  }
 }

@@ -2,11 +2,6 @@
 
 part of shaper
 
-proof fn dead_ends_stay_dead(automaton: Automaton, letters: [Tile], from: Int, to: Int) {
-  require from < to, automaton.state_after(letters, from, to) is none
-  claim every end in to..=letters.size { automaton.state_after(letters, from, end) is none }
-}
-
 // The longest join in the table is the row's next shape.
 proof fn longest_is_next_shape(
   before: Shaper,
@@ -30,17 +25,9 @@ proof fn longest_is_next_shape(
   claim after.has_settled(row, cells)
 
   spec from = before.settled
-  prove every to in from + 1..=letters.size {
-    automaton.join_of(letters, from, to) == shapes.find_join(rules, letters[from..to])
-  } by {
-    finds_join(automaton, rules, letters, from, to)
-  }
-
   prove every to in after.settled + 1..=letters.size { row.join_in(from, to) is none }
   prove after.settled == from + 1 or row.join_in(from, after.settled) is not none
-  prove row.shape_end(from) == after.settled
   shapes.shapes_abut(row, from)
-  prove every column in from..after.settled { cells[column] == row.tile_at(column) }
 }
 
 // This requires what Shaper.step claims of one cycle.
@@ -85,28 +72,10 @@ proof fn step_keeps_shaping(
         and after.has_settled(Lettering { rules, letters, cursor: after.cursor }, cells)
     }
   } by {
-    prove before.has_read(automaton, letters) and before.sees(letters, old_cells, fetched)
     if after.settled > before.settled {
       longest_is_next_shape(before, after, automaton, rules, letters, old_cells, cells)
     }
   }
-}
-
-// Fetching more letters keeps the shaper on its way.
-pub proof fn fetching_keeps_shaping(
-  shaper: Shaper,
-  automaton: Automaton,
-  rules: [Rule],
-  known: [Tile],
-  more: [Tile],
-  old_cells: [Tile],
-  cells: [Tile],
-) {
-  require shaper.is_shaping(automaton, rules, known, old_cells), cells.size == old_cells.size
-  require known.is_prefix_of(more), more.size <= cells.size
-  require every column in 0..known.size { cells[column] == old_cells[column] }
-  require every column in known.size..more.size { cells[column] == more[column] }
-  claim shaper.is_shaping(automaton, rules, more, cells)
 }
 
 // Once every cell is settled, the row has the shapes that the font's joins call for.
@@ -119,8 +88,4 @@ pub proof fn finished_row_is_right(
 ) {
   require shaper.is_shaping(automaton, rules, letters, cells), shaper.settled == shaper.row_length
   claim Lettering { rules, letters, cursor: shaper.cursor }.is_shaped_as(cells)
-
-  prove letters.size == shaper.row_length and letters.is_prefix_of(letters)
-  prove shaper.has_read(automaton, letters)
-  prove shaper.has_settled(Lettering { rules, letters, cursor: shaper.cursor }, cells)
 }

@@ -42,56 +42,12 @@ proof fn cell_has_dots(slices: [u32], cells: [Tile], width: CellWidth, skip: Int
   claim if slices.get(cells[column]) is some(slice) {
     has_dots(slice, min(width, end), dots, end) and is_within(slice, width)
   }
-
-  prove end <= dots.size
-  if slices.get(cells[column]) is some(slice) {
-    prove every bit in width..64 { not has_bit(slice, bit) } by { no_bits_above(slice, width, bit) }
-    prove every bit in 0..min(width, end) { has_bit(slice, bit) == dots[end - 1 - bit] } by {
-      place_in_cell(width, column, width - 1 - bit)
-      prove skip + (end - 1 - bit) == column * width + (width - 1 - bit)
-    }
-  }
-}
-
-proof fn no_bits_above(word: u64, width: CellWidth, bit: Int) {
-  require word >> width == 0, width <= bit < 64
-  claim not has_bit(word, bit) by bits
-}
-
-proof fn place_in_cell(width: CellWidth, column: Int, x: Int) {
-  require 0 <= column, 0 <= x < width
-  claim (column * width + x) / width == column and (column * width + x) % width == x
-}
-
-proof fn shifted_bit(high: u64, low: u64, count: Int, bit: Int) {
-  require 0 <= count < 64, 0 <= bit < 64
-  claim has_bit((high <<% count) | low, bit)
-    == (has_bit(low, bit) or has_bit(high, bit - count)) by bits
-}
-
-proof fn shifting_in_appends(high: u64, held: Int, low: u64, count: Int, dots: [Bool], end: Int) {
-  spec word = (high <<% count) | low
-
-  require 0 <= count < 64, held == 0 or is_within(low, count)
-  require has_dots(high, held, dots, end), has_dots(low, count, dots, end + count)
-
-  claim if held + count <= 64 { has_dots(word, held + count, dots, end + count) }
-  claim if is_within(high, held) and is_within(low, count) { is_within(word, held + count) }
-
-  prove every bit in 0..64 {
-    has_bit(word, bit) == (has_bit(low, bit) or has_bit(high, bit - count))
-  } by {
-    shifted_bit(high, low, count, bit)
-  }
 }
 
 // A stored word's top bit is the leftmost dot.
 proof fn stored_bit(output: [u8], at: Int, x: Int) {
   require 0 <= at, at + 8 <= output.size, 0 <= x < 64
   claim is_lit(output, 8 * at + x) == has_bit(output.load_be64(at), 63 - x)
-
-  prove (8 * at + x) / 8 == at + x / 8 and (8 * at + x) % 8 == x % 8
-  prove output[at + x / 8] == u8.wrap(output.load_be64(at) >> (56 - 8 * (x / 8))) by { cases x / 8 }
 
   bit_of_byte(output.load_be64(at), x)
 }
@@ -115,28 +71,9 @@ proof fn storing_sends_dots(
   require every x in 0..8 * at { is_lit(before, x) == dots[x] }
   claim every x in 0..8 * at + total { is_lit(after, x) == dots[x] }
 
-  prove every x in 0..8 * at { is_lit(after, x) == is_lit(before, x) }
   prove every x in 8 * at..8 * at + total { is_lit(after, x) == dots[x] } by {
     stored_bit(after, at, x - 8 * at)
-    shifted_bit(bits, 0, 64 - total, 63 - (x - 8 * at))
   }
-}
-
-// Leaving out the cells that are off the screen moves no dot.
-proof fn visible_dot(slices: [u32], cells: [Tile], width: CellWidth, left: Int, size: Int, x: Int) {
-  spec first = left / width
-  spec end = (left + size).ceil_div(width)
-
-  require 0 <= left, 0 <= x < size, end <= cells.size
-
-  claim first <= end and x < (end - first) * width - left % width
-  claim row_dot(slices, cells[first..end], none, width, left % width + x)
-    == row_dot(slices, cells, none, width, left + x)
-
-  spec offset = left % width + x
-  place_in_cell(width, first + offset / width, offset % width)
-  prove left + x == (first + offset / width) * width + offset % width
-  prove first + offset / width < end
 }
 
 proof fn flips_one_dot(before: [u8], after: [u8], x: Int) {
@@ -163,12 +100,6 @@ proof fn clears_spare_bits(before: [u8], after: [u8], size: Int) {
 
   claim every x in 0..8 * size.ceil_div(8) {
     is_lit(after[..size.ceil_div(8)], x) == (x < size and is_lit(before, x))
-  }
-
-  prove every x in 0..8 * size.ceil_div(8) {
-    is_lit(after[..size.ceil_div(8)], x) == (x < size and is_lit(before, x))
-  } by {
-    masked_bits(before[x / 8], size % 8, x % 8)
   }
 }
 

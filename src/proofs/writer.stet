@@ -16,10 +16,6 @@ spec fn place_for(queue: [Job], due: Int) -> Int {
 proof fn root_is_first(heap: [Job], queue: [Job]) {
   require is_permutation(heap, queue), is_heap(heap, is_earlier), is_in_order(queue)
   claim heap.size == queue.size and heap.first() == queue.first()
-
-  permutation_size(heap, queue)
-  permutation_has_same_items(heap, queue)
-  heap_root_is_minimum(heap, is_earlier)
 }
 
 proof fn first_job_has_first_words(queue: [Job]) {

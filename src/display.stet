@@ -124,6 +124,7 @@ pub fn Display.pending_writes(self) -> Size { @writer.pending() }
 
 // Runs one frame, and collects its lines for the caller.
 pub fn Display.next_frame(edit self) -> Frame {
+  claim terminates
   claim result.number == old @frame_number
   claim result.width == @screen.columns * @font.cell.width and result.height == @lines.size
   claim every y, line in @lines {
@@ -161,10 +162,12 @@ pub fn Display.scan(edit self, beam: fn(Size, [u8])) -> List<LateRow> {
 
   // The scroll and the cursor are latched once a frame, so the picture can't tear. That waits for
   // the writer's first pause, so that what's written at a frame's start shows in that frame.
-  while @now < picture_start and @run_writer() {
+  while @now < picture_start and @writer.next_due() is some(due) and due <= @now {
     decreases picture_start - @now
     invariant @keeps_writes_of(old self)
     invariant @now - old @now == @landed.size - old @landed.size
+
+    @run_writer()
   }
 
   scroll = @memory.scroll
@@ -318,7 +321,7 @@ fn Display.run_free_cycles(edit self, count: Size) {
 
     start = @now
     due = @writer.next_due() else end
-    if due > start { @now = min(due, end) } else { _ = @run_writer() }
+    if due > start { @now = min(due, end) } else { @run_writer() }
 
     spec fetched = @pipeline.fetches
     @pipeline.run(@memory, @now - start, has_memory: due > start)
@@ -326,15 +329,15 @@ fn Display.run_free_cycles(edit self, count: Size) {
   }
 }
 
-// Gives this cycle to the writer if a write is due, and returns whether it did.
-fn Display.run_writer(edit self) -> Bool {
-  claim result == (old self).has_word_due() and @accepted() == (old self).accepted()
-  claim @now == old @now + Int(result) and @landed.size == old @landed.size + Int(result)
+// Gives this cycle to the writer.
+inline fn Display.run_writer(edit self) {
+  proved require @has_word_due()
+  claim @accepted() == (old self).accepted()
+  claim @now == old @now + 1 and @landed.size == old @landed.size + 1
 
-  if not @writer.step(edit @memory, @now) { return false }
+  _ = @writer.step(edit @memory, @now)
   @landed = proof_only(@landed + [(old @writer).words()[0]])
   @now += 1
-  true
 }
 
 // The claims above use these definitions, which are never compiled.

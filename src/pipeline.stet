@@ -104,11 +104,12 @@ internal fn Pipeline.run(edit self, memory: Memory, cycles: Size, has_memory: Bo
         left -= 1
       }
       :leads_to(next) => {
-        used = @fill(memory.rows[row].letters, left, has_memory)
+        finished_in = @fill(memory.rows[row].letters, left, has_memory)
         prove adds_only_from(memory, before, @fetches)
         proof additions_add_up(memory, old @fetches, before, @fetches)
-        left -= used else return
+        used = finished_in else return
         @start_row(@screen_row + 1, next)
+        left -= used
       }
     }
   }
@@ -135,7 +136,8 @@ fn Pipeline.read_link(edit self, memory: Memory, row: Int) {
 // shaper only sees the letters that were fetched in earlier cycles.
 fn Pipeline.fill(edit self, letters: [Tile], cycles: Size, has_memory: Bool) -> Size? {
   proved require @is_sound() and @link is :leads_to(_)
-  claim if result is some(used) { used >= 1 and @holds(@screen_row) } else { @is_filling() }
+  claim if result is some(used) { used >= 1 }
+  claim if result is none { @is_filling() } else { @holds(@screen_row) }
   claim identical(self, Pipeline {
     ..old self,
     buffers: @buffers,

@@ -46,19 +46,21 @@ test "a write that can't land is refused whole" {
   expect writer.queue(6, :cursor(none), now: 7) fails :in_the_past(6)
   expect writer.queue(0, :text(at(0, 0), "abc")) fails :no_glyph('c')
   for column in [-1, 3, Int.max_value()] {
-    expect writer.queue(0, :text(at(0, column), "ab")) fails :outside_row(_)
+    expect writer.queue(0, :text(at(1, column), "ab")) fails :outside_row(place)
+      and place == at(1, column)
   }
 
-  expect writer.queue(0, :cursor(at(0, 4))) fails :outside_row(_)
+  expect writer.queue(0, :cursor(at(0, 4))) fails :outside_row(Place { row: 0, column: 4 })
   for row in [-1, 3] {
-    expect writer.queue(0, :text(at(row, 0), "a")) fails :no_such_row(_)
-    expect writer.queue(0, :link(row, 0)) fails :no_such_row(_)
-    expect writer.queue(0, :link(0, row)) fails :no_such_row(_)
-    expect writer.queue(0, :scroll(Scroll { top: row })) fails :no_such_row(_)
+    expect writer.queue(0, :text(at(row, 0), "a")) fails :no_such_row(named) and named == row
+    expect writer.queue(0, :link(row, 0)) fails :no_such_row(named) and named == row
+    expect writer.queue(0, :link(0, row)) fails :no_such_row(named) and named == row
+    expect writer.queue(0, :scroll(Scroll { top: row })) fails :no_such_row(named) and named == row
   }
 
   for (down, right) in [(-1, 0), (2, 0), (0, -1), (0, 3)] {
-    expect writer.queue(0, :scroll(Scroll { down, right })) fails :scroll_out_of_range(_)
+    expect writer.queue(0, :scroll(Scroll { down, right })) fails :scroll_out_of_range(to)
+      and to == Scroll { down, right }
   }
 
   expect writer.pending() == 0

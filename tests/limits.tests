@@ -1,7 +1,7 @@
 // Each size that README.md allows, at its largest, and counts that pass 16 bits. They're tried one
 // at a time, since memory takes 4 bytes a cell.
 
-import ligatron { Cell, Display, Font, Glyph, Join, Place, Screen, Scroll }
+import ligatron { Cell, Display, Font, Glyph, Join, LateRow, Place, Screen, Scroll }
 
 const most = 0xffff
 
@@ -110,4 +110,50 @@ test "70,000 writes for one cycle all land, in the order that they were queued" 
   expect display.pending_writes() == 70_000
   expect display.next_frame().bitmap() == [".#.".repeat(35_000)]
   expect display.pending_writes() == 0
+}
+
+// The writer takes the first 1,000 blank cycles, and the link one more. That leaves 1,002 for
+// letters, which the shaper settles one cycle behind.
+test "a late row is reported with its own numbers, however large" {
+  screen = Screen { columns: 2_000, rows: 1, extra_rows: 500, line_gap: 2, blank_lines: 1 }
+  var display = Display.new(small_font(), screen)
+  for _ in 0..300 { _ = display.next_frame() }
+  display.write(display.now, :scroll(Scroll { top: 400 }))
+  display.write(display.now, :text(Place { row: 400, column: 0 }, "i".repeat(999)))
+
+  frame = display.next_frame()
+  expect frame.number == 300 and frame.bitmap() == [".".repeat(6_000)]
+  expect frame.late_rows == [
+    LateRow {
+      frame: 300,
+      screen_row: 0,
+      row: 400,
+      deadline: 601 * 2_003,
+      fetched: 1_002,
+      shaped: 1_001,
+    },
+  ]
+}
+
+test "when no row has time, every one is blank and in the report" {
+  var display =
+    Display.new(small_font(), Screen { columns: 9, rows: most, line_gap: 1, blank_lines: 0 })
+  display.write(0, :cursor(Place { row: 0, column: 0 }))
+  frame = display.next_frame()
+  expect frame.late_rows.map(late => Int(late.screen_row)) == List.filled_by(most, row => row)
+  expect frame.dots.all(byte => byte == 0)
+}
+
+test "scan numbers every line of a tall picture, and a PBM file has all of a large one" {
+  var display = Display.new(small_font(), Screen { columns: 101, rows: 700, line_gap: 200 })
+  display.write(0, :text(Place { row: 699, column: 99 }, "fi"))
+  var numbers = List<Int>(), dots = List<u8>()
+  _ = display.scan((y, line) => {
+    numbers.push(y)
+    dots.extend(line)
+  })
+
+  expect numbers == List.filled_by(700, y => y)
+  expect dots == List.filled(700 * 38 - 1, u8(0)) + [0b0_101101_0]
+  expect display.next_frame().pbm() == concat(["P4\n303 700\n", dots])
 }

@@ -91,16 +91,44 @@ and one of 3840 × 2160 dots takes about 2 ms.
 
 ## What's proved, and what's tested
 
-Proved of each cycle of the shaper:
-- It settles the longest join that its table has for the letters there, apart from any that would
-  pass the row's end or cover the cursor. If there's none, it leaves the plain letter.
-- A join's tiles go in exactly the cells of its letters, and no other cell changes.
-- The cursor's cell is never part of a join, and keeps its letter.
+These are proved for every font, screen and series of writes.
 
-Proved of the writer: a refused write leaves its queue as it was, and it changes no memory until the
-write at the front of that queue is due.
+- **The font.** If `Font.new` accepts it, it has each of your glyphs and exactly your joins, dot for
+  dot, and no two letters are confused.
+- **The picture.** A frame has one line for each line of the screen. Each is a window on its shaped
+  row, moved by the scroll, with no dot changed but those under the cursor, which are inverted. The
+  only other lines are blank, and belong to a row that's in the report or lies past the last link.
+- **The shapes.** From the left of a row, each shape is the longest join that matches without
+  covering the cursor, or else one plain letter. A join is whole, in exactly its letters' cells and
+  within its row. The cursor's cell shows its own letter.
+- **The rows.** Each is the one that the link above it led to, with the letters that memory had as
+  they were fetched. No buffer changes while the beam is drawing from it. The scroll and the cursor
+  are those of one moment in the frame.
+- **The writes.** A write is accepted exactly when it fits the memory and the font, isn't in the past
+  and the screen has a free cycle. One that's refused changes nothing. The others land whole, in
+  order of time and then of queuing, and never early. None is lost, nothing else changes the memory,
+  and a frame that starts with a write due lands at least one letter, link, cursor or scroll.
 
-Everything else is only tested: building the shaper's table from a font, feeding it the right letters
-and cursor, the order of writes, deadlines, drawing and scrolling. Random sessions are compared with
-a plain console (tests/model.tests), for every dot and every late row, and tests/rules.tests checks
-the rules on whole frames. Indexes and arithmetic that aren't proved safe are checked at run time.
+The claims are at the top of `Font.new`, `Display.write`, `Display.scan` and `Pipeline.run`, and
+below the type `Display`. Their terms are defined there and in src/shapes.stet, dots.stet,
+fetches.stet and words.stet. What they record, such as a frame's lines, is never compiled.
+
+The proofs stop at the lines that the shifter makes, and don't say when things happen. So these are
+only tested:
+
+- **Timing:** which rows are late, and the other numbers in their reports; in which cycle a write
+  lands; and at which moment the scroll and the cursor are read. A console that reported every row as
+  late would pass the proofs.
+- **The way in:** reading a sheet, which fonts are refused, which error a refusal gives, the blank
+  space, and the spaces and links of fresh memory.
+- **The way out:** passing each line to `scan`'s closure, collecting them in a `Frame`, its `is_lit`,
+  `bitmap` and `pbm`, and the count of pending writes.
+
+Random sessions, both small and at the size of a real typeface on 80 × 25, are compared with a plain
+console (tests/model.tests), for every dot and every late row. tests/rules.tests checks the rules on
+whole frames, and tests/limits.tests tries each size at its limit, though not all at once.
+
+The claims are about calls that return, and `next_frame` is proved not to loop forever. Those of
+`scan` are proved with the closure that `next_frame` gives it, and yours can't reach the display.
+It isn't proved that nothing panics: indexes and arithmetic that aren't proved safe are checked at
+run time.

@@ -202,6 +202,9 @@ fn pack(dots: [u8]) -> u32 {
 
 // The claims above use these definitions, which are never compiled.
 
+// How many letters its joins have in all.
+internal spec fn Font.joined_letters(self) -> Int { @rules.sum(rule => rule.letters.size) }
+
 // Whether one line of the tiles from `first` on has these dots.
 spec fn has_line(slices: [u32], first: Int, width: CellWidth, dots: [u8]) -> Bool {
   every x, dot in dots {

@@ -3,28 +3,28 @@
 
 part proofs/automaton
 
+import cost
 import ./font { Font, Rule, Tile }
 import ./shapes { find_join }
 
 pub type State = u32
 
-// No letters have been read. No step leads back here, so in the table this also means "no step".
+// No letters have been read.
 pub const start: State = 0
 
 pub type Automaton {
-  // Each letter's column in the table. Letters that are in no join share column 0, which is empty.
-  columns: List<u32>,
-  width: Size,
-  steps: List<State>,
+  // Where a letter leads from a state. Most pairs lead nowhere, and those take no room.
+  steps: Map<(State, Tile), State> = Map(),
 
   // For each state, the first tile of the join that ends there.
-  joins: List<Tile?>,
+  joins: List<Tile?> = [none],
 }
 
 pub fn Automaton.new(font: Font) -> Automaton {
   claim result.has_joins(font.rules)
+  claim cost.memory() <= 1024 + 256 * font.joined_letters()
 
-  var automaton = Automaton.empty(font)
+  var automaton = Automaton {}
   for done, rule in font.rules {
     // Each state has one spelling, so marking it for a join gives no other letters that join.
     invariant automaton.is_tree() and automaton.has_joins(font.rules[..done])
@@ -35,31 +35,13 @@ pub fn Automaton.new(font: Font) -> Automaton {
   automaton
 }
 
-// A table with no joins yet, and a column for each letter that the font's joins have.
-fn Automaton.empty(font: Font) -> Automaton {
-  claim result.is_tree() and result.has_joins([])
-  claim every rule in font.rules { result.has_columns(rule.letters) }
-
-  var columns = List.filled(font.glyph_count(), u32(0)), width = u32(1)
-  for rule in font.rules {
-    for letter in rule.letters {
-      if columns[letter] == 0 {
-        columns[letter] = width
-        width += 1
-      }
-    }
-  }
-
-  Automaton { columns, width, steps: List.filled(width, start), joins: [none] }
-}
-
 fn Automaton.add_join(edit self, rule: Rule, earlier: ProofOnly<List<Rule>>) {
-  proved require @is_tree() and @has_joins(earlier) and @has_columns(rule.letters)
-  claim @is_tree() and @has_joins(earlier + [rule]) and @columns == old @columns
+  proved require @is_tree() and @has_joins(earlier)
+  claim @is_tree() and @has_joins(earlier + [rule])
 
   var state = start
   for at, letter in rule.letters {
-    invariant @is_tree() and @has_joins(earlier) and @columns == old @columns
+    invariant @is_tree() and @has_joins(earlier)
     invariant @state_after(rule.letters, 0, at) == state and state < @joins.size
 
     spec before = self
@@ -80,15 +62,12 @@ fn Automaton.add_join(edit self, rule: Rule, earlier: ProofOnly<List<Rule>>) {
 
 // Adds a state, and a step to it.
 fn Automaton.add_step(edit self, from: State, letter: Tile) -> State {
-  proved require @is_tree() and from < @joins.size and @has_columns([letter])
-  proved require @step_from(from, letter) is none
-  claim result == old @joins.size and @columns == old @columns
-  claim @is_tree() and @has_grown(old self, from, letter)
+  proved require @is_tree() and from < @joins.size and @step_from(from, letter) is none
+  claim result == old @joins.size and @is_tree() and @has_grown(old self, from, letter)
 
   added = u32(@joins.size)
   @joins.push(none)
-  @steps.grow_by(@width, start)
-  @steps[@entry(from, letter)] = added
+  @steps[(from, letter)] = added
   added
 }
 
@@ -96,23 +75,16 @@ fn Automaton.add_step(edit self, from: State, letter: Tile) -> State {
 pub fn Automaton.next(self, state: State, letter: Tile) -> State? {
   claim result == @step_from(state, letter)
 
-  next = @steps[@entry(state, letter)]
-  if next == start { none } else { next }
+  @steps.get((state, letter))
 }
 
 // Returns the first tile of the join that has exactly the letters that led to this state.
 pub fn Automaton.join_at(self, state: State) -> Tile? { @joins[state] }
 
-fn Automaton.entry(self, state: State, letter: Tile) -> Int {
-  Int(state) * @width + @columns[letter]
-}
-
 // The claims here and in the shaper use these definitions, which are never compiled.
 
 spec fn Automaton.step_from(self, state: State, letter: Tile) -> State? {
-  column = try @columns.get(letter)
-  next = try @steps.get(Int(state) * @width + column)
-  if next == start { none } else { next }
+  @steps.get((state, letter))
 }
 
 // Where the letters in from..to lead, if any join begins with them.

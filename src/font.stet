@@ -110,8 +110,6 @@ pub fn Font.has_glyph(self, letter: Char) -> Bool { @tiles.has(letter) }
 
 internal fn Font.tile_of(self, letter: Char) -> Tile? { @tiles.get(letter) }
 
-internal fn Font.glyph_count(self) -> Size { @tiles.size }
-
 fn Font.add_glyph(edit self, glyph: Glyph) fails FontError {
   claim @keeps_all_of(old self) and @rules == old @rules
   claim if succeeds { @has_drawn_glyph(glyph) }

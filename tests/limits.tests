@@ -99,6 +99,27 @@ test "a join of 1,000 different letters matches, and falls apart if it ends in a
   }
 }
 
+test "100,000 letters may each have a join of their own" {
+  set_time_limit(120s)
+  glyphs = List.filled_by(100_000, n => Glyph {
+    letter: Char.of(u32(0x2_0000 + n)) else panic("these are all letters"),
+    bitmap: [".".repeat(17)],
+  })
+
+  joins = List.filled_by(100_000, n => Join {
+    letters: "{glyphs[n].letter}".repeat(2),
+    bitmap: [spelled(n, 34)],
+  })
+
+  font = Font.new(Cell { width: 17, height: 1 }, glyphs, joins)
+  var display = Display.new(font, Screen { columns: 2_000, rows: 1 })
+  for shown in joins.chunks(1_000) {
+    text = shown.map(join => join.letters).join("")
+    display.write(display.now, :text(Place { row: 0, column: 0 }, text))
+    expect display.next_frame().bitmap() == [shown.map(join => join.bitmap[0]).join("")]
+  }
+}
+
 test "70,000 writes for one cycle all land, in the order that they were queued" {
   set_time_limit(120s)
   screen = Screen { columns: 35_000, rows: 1, blank_lines: 4 }

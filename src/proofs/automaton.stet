@@ -3,28 +3,13 @@
 
 part of automaton
 
-// Whether every column is in the table, and letters share none but column 0.
-spec fn are_distinct(columns: [u32], width: Int) -> Bool {
-  every letter, column in columns {
-    column < width and every other in 0..columns.size {
-      columns[other] != column or column == 0 or other == letter
-    }
-  }
-}
-
-spec fn all_have_columns(columns: [u32], letters: [Tile]) -> Bool {
-  every letter in letters { letter < columns.size and columns[letter] != 0 }
-}
-
-spec fn Automaton.has_columns(self, letters: [Tile]) -> Bool { all_have_columns(@columns, letters) }
-
 // Whether each step leads to a state of the table that no other step leads to.
 spec fn Automaton.is_tree(self) -> Bool {
   @joins.size >= 1
-    and @steps.size == @joins.size * @width
-    and are_distinct(@columns, @width)
     and (every state: State, letter: Tile {
-      if @step_from(state, letter) is some(next) { next < @joins.size and state < @joins.size }
+      if @step_from(state, letter) is some(next) {
+        start < next < @joins.size and state < @joins.size
+      }
     })
     and every state: State, letter: Tile, other_state: State, other_letter: Tile {
       if @step_from(state, letter) is some(next) and @step_from(other_state, other_letter) == next {
@@ -116,7 +101,7 @@ proof fn marking_adds_join(
 ) {
   require before.is_tree(), before.has_joins(earlier), state < before.joins.size
   require before.state_after(rule.letters, 0, rule.letters.size) == state
-  require after.columns == before.columns, after.width == before.width, after.steps == before.steps
+  require identical(after.steps, before.steps)
   require after.joins == before.joins.with_item_at(state, rule.first_tile)
   claim after.is_tree() and after.has_joins(earlier + [rule])
 

@@ -159,6 +159,9 @@ pub fn Display.scan(edit self, beam: fn(Size, [u8])) -> List<LateRow> {
   claim @lines.size == @screen.rows * @font.cell.height
   claim every y, line in @lines { @is_right(y, line, @latched_memory().scroll, result) }
 
+  // Rows are only read through run_pipeline, so from the memory as it is in that cycle.
+  claim never uses Pipeline.run except [Display.run_pipeline]
+
   // No write is lost or moved, and if one is due when the frame starts, the writer gets on.
   claim @keeps_writes_of(old self)
   claim if (old self).is_between_frames() and (old self).has_word_due() and @has_free_cycles() {
@@ -309,7 +312,7 @@ fn Display.report(self, screen_row: Size, progress: Progress) -> LateRow {
 fn Display.run_shifter_cycles(edit self) {
   claim @pipeline.has_run_from(old @pipeline)
 
-  @pipeline.run(@memory, @screen.shifter_cycles(), has_memory: false)
+  @run_pipeline(@screen.shifter_cycles(), has_memory: false)
   @now += @screen.shifter_cycles()
 }
 
@@ -329,11 +332,18 @@ fn Display.run_free_cycles(edit self, count: Size) {
     start = @now
     due = @writer.next_due() else end
     if due > start { @now = min(due, end) } else { @run_writer() }
-
-    spec fetched = @pipeline.fetches
-    @pipeline.run(@memory, @now - start, has_memory: due > start)
-    proof additions_add_up(@memory, [], fetched, @pipeline.fetches)
+    @run_pipeline(@now - start, has_memory: due > start)
   }
+}
+
+// Runs the fetch unit and the shaper, for some cycles in which the memory doesn't change.
+fn Display.run_pipeline(edit self, cycles: Size, has_memory: Bool) {
+  claim identical(self, Display { ..old self, pipeline: @pipeline })
+  claim @pipeline.has_run_from(old @pipeline)
+  claim adds_only_from(@memory, old @pipeline.fetches, @pipeline.fetches)
+
+  @pipeline.run(@memory, cycles, has_memory)
+  proof additions_add_up(@memory, [], old @pipeline.fetches, @pipeline.fetches)
 }
 
 // Gives this cycle to the writer.

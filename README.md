@@ -98,6 +98,8 @@ These are proved for every font, screen and series of writes.
 - **The picture.** A frame has one line for each line of the screen. Each is a window on its shaped
   row, moved by the scroll, with no dot changed but those under the cursor, which are inverted. The
   only other lines are blank, and belong to a row that's in the report or lies past the last link.
+- **The report.** It only has rows of that frame's picture, each at most once and from the top down.
+  A row's deadline is the cycle in which its first line on the screen starts.
 - **The shapes.** From the left of a row, each shape is the longest join that matches without
   covering the cursor, or else one plain letter. A join is whole, in exactly its letters' cells and
   within its row. The cursor's cell shows its own letter.
@@ -119,9 +121,9 @@ frame's lines, is never compiled.
 The proofs stop at the lines that the shifter makes, and don't say when things happen. So these are
 only tested:
 
-- **Timing:** which rows are late, and the other numbers in their reports; in which cycle a write
-  lands; and at which moment the scroll and the cursor are read. A console that reported every row as
-  late would pass the proofs.
+- **Timing:** which rows are late, and their reports' `row`, `fetched` and `shaped`; in which cycle a
+  write lands; and at which moment the scroll and the cursor are read. A console that reported every
+  row as late would pass the proofs.
 - **The way in:** reading a sheet, which fonts are refused, which error a refusal gives, the blank
   space, and the spaces and links of fresh memory.
 - **The way out:** passing each line to `scan`'s closure, collecting them in a `Frame`, its `is_lit`,

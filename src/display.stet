@@ -159,6 +159,11 @@ pub fn Display.scan(edit self, beam: fn(Size, [u8])) -> List<LateRow> {
   claim @lines.size == @screen.rows * @font.cell.height
   claim every y, line in @lines { @is_right(y, line, @latched_memory().scroll, result) }
 
+  // The report only has rows of this frame's picture, each at most once and from the top down.
+  claim are_top_down(result) and every late in result {
+    @names_row(late, old @frame_number, @latched_memory().scroll)
+  }
+
   // Rows are only read through run_pipeline, so from the memory as it is in that cycle.
   claim never uses Pipeline.run except [Display.run_pipeline]
 
@@ -200,7 +205,9 @@ pub fn Display.scan(edit self, beam: fn(Size, [u8])) -> List<LateRow> {
 
     invariant @pipeline.top == scroll.top and @pipeline.cursor == cursor
     invariant @pipeline.reached == screen_row and @lines.size == @lines_above(screen_row, scroll)
-    invariant every late in late_rows { late.screen_row < screen_row }
+    invariant are_top_down(late_rows) and every late in late_rows {
+      late.screen_row < screen_row and @names_row(late, @frame_number, scroll)
+    }
 
     // The lines so far are right, whatever is read and reported for the rows below them.
     invariant every y, line in @lines { @is_final(y, line, scroll, late_rows) }
@@ -384,6 +391,20 @@ spec fn Display.shows(self, screen_row: Int, scroll: Scroll, y: Int, line: [u8])
       scroll.right,
       y_in_row,
     )
+}
+
+// Whether a report is of a row that's on the screen, and has the cycle of that row's first line.
+spec fn Display.names_row(self, late: LateRow, frame: Int, scroll: Scroll) -> Bool {
+  height = @screen.rows * @font.cell.height
+  y = @lines_above(late.screen_row, scroll)
+  lines = frame * (@screen.blank_lines + height) + @screen.blank_lines + y
+  late.frame == frame
+    and y < height
+    and late.deadline == lines * (@screen.columns + 1 + @screen.line_gap)
+}
+
+spec fn are_top_down(late_rows: [LateRow]) -> Bool {
+  every at in 1..late_rows.size { late_rows[at - 1].screen_row < late_rows[at].screen_row }
 }
 
 spec fn Display.lettering(self, fetch: Fetch) -> Lettering {

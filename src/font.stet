@@ -69,6 +69,8 @@ pub type Font {
 
 // The space is blank, unless it's one of the glyphs. The order of the joins doesn't matter.
 pub fn Font.new(cell: Cell, glyphs: [Glyph], joins: [Join]) -> Font fails FontError {
+  claim succeeds == (are_good_glyphs(cell, glyphs) and are_good_joins(cell, glyphs, joins))
+
   // The font has each glyph and just these joins, dot for dot.
   claim if succeeds {
     result.cell == cell and every glyph in glyphs { result.has_drawn_glyph(glyph) }
@@ -89,6 +91,11 @@ pub fn Font.new(cell: Cell, glyphs: [Glyph], joins: [Join]) -> Font fails FontEr
   in_order = glyphs.sorted_by(each => each.letter != ' ')
   for done, glyph in in_order {
     invariant every earlier in in_order[..done] { font.has_drawn_glyph(earlier) }
+    invariant font.cell == cell and are_good_glyphs(cell, in_order[..done])
+    invariant every letter: Char {
+      font.has_glyph(letter)
+        == (has_letter(in_order[..done], letter) or (letter == ' ' and not has_letter(glyphs, ' ')))
+    }
 
     font.add_glyph(glyph)
   }
@@ -97,6 +104,14 @@ pub fn Font.new(cell: Cell, glyphs: [Glyph], joins: [Join]) -> Font fails FontEr
   for done, join in joins {
     invariant font.cell == cell and every glyph in glyphs { font.has_drawn_glyph(glyph) }
     invariant font.rules.size == done and font.has_drawn_joins(joins[..done])
+    invariant are_good_joins(cell, glyphs, joins[..done])
+    invariant every letter: Char {
+      font.has_glyph(letter) == (letter == ' ' or has_letter(glyphs, letter))
+    }
+
+    invariant every letters: Text {
+      seen.has(letters) == any earlier in joins[..done] { earlier.letters == letters }
+    }
 
     if seen.has(join.letters) { fail :drawn_twice(join.letters) }
     _ = seen.add(join.letters)
@@ -112,7 +127,11 @@ internal fn Font.tile_of(self, letter: Char) -> Tile? { @tiles.get(letter) }
 
 fn Font.add_glyph(edit self, glyph: Glyph) fails FontError {
   claim @keeps_all_of(old self) and @rules == old @rules
+  claim succeeds == (not (old self).has_glyph(glyph.letter) and is_bitmap(glyph.bitmap, @cell, 1))
   claim if succeeds { @has_drawn_glyph(glyph) }
+  claim every letter: Char {
+    letter == glyph.letter or @has_glyph(letter) == (old self).has_glyph(letter)
+  }
 
   if @has_glyph(glyph.letter) { fail :drawn_twice("{glyph.letter}") }
   tile = @add_tiles("{glyph.letter}", glyph.bitmap)
@@ -120,7 +139,13 @@ fn Font.add_glyph(edit self, glyph: Glyph) fails FontError {
 }
 
 fn Font.add_join(edit self, join: Join) fails FontError {
-  claim @keeps_all_of(old self)
+  spec name = join.letters.chars.remaining()
+
+  claim @keeps_all_of(old self) and identical(@tiles, old @tiles)
+  claim succeeds
+    == (name.size >= 2
+      and is_bitmap(join.bitmap, @cell, name.size)
+      and every letter in name { @has_glyph(letter) })
   claim if succeeds {
     @rules.last() is some(rule) and @rules == old @rules + [rule] and @is_join(rule, join)
   }
@@ -140,6 +165,7 @@ fn Font.add_join(edit self, join: Join) fails FontError {
 // Cuts a bitmap into a tile for each letter, and returns the first.
 fn Font.add_tiles(edit self, letters: Str, bitmap: [Text]) -> Tile fails FontError {
   claim @keeps_all_of(old self) and @rules == old @rules and identical(@tiles, old @tiles)
+  claim succeeds == is_bitmap(bitmap, @cell, letters.char_count())
   claim if succeeds {
     result == (old @slices)[0].size
       and @slices[0].size == result + letters.char_count()
@@ -199,6 +225,37 @@ fn pack(dots: [u8]) -> u32 {
 }
 
 // The claims above use these definitions, which are never compiled.
+
+// Whether it has only dots, which fill exactly `count` cells.
+spec fn is_bitmap(bitmap: [Text], cell: Cell, count: Int) -> Bool {
+  bitmap.size == cell.height and every line in bitmap {
+    line.size == count * cell.width and every dot in line.bytes { dot == '#' or dot == '.' }
+  }
+}
+
+spec fn has_letter(glyphs: [Glyph], letter: Char) -> Bool {
+  any glyph in glyphs { glyph.letter == letter }
+}
+
+// Whether each fills one cell, and no letter is drawn twice.
+spec fn are_good_glyphs(cell: Cell, glyphs: [Glyph]) -> Bool {
+  every at, glyph in glyphs {
+    is_bitmap(glyph.bitmap, cell, 1)
+      and every other in 0..at { glyphs[other].letter != glyph.letter }
+  }
+}
+
+// Whether each fills the cells of two or more letters that have glyphs, and none is drawn twice.
+spec fn are_good_joins(cell: Cell, glyphs: [Glyph], joins: [Join]) -> Bool {
+  every at, join in joins {
+    join.letters.chars.remaining().size >= 2
+      and is_bitmap(join.bitmap, cell, join.letters.chars.remaining().size)
+      and (every letter in join.letters.chars.remaining() {
+        letter == ' ' or has_letter(glyphs, letter)
+      })
+      and every other in 0..at { joins[other].letters != join.letters }
+  }
+}
 
 // How many letters its joins have in all.
 internal spec fn Font.joined_letters(self) -> Int { @rules.sum(rule => rule.letters.size) }

@@ -96,6 +96,8 @@ These are proved for every font, screen and series of writes.
 - **The font.** `Font.new` accepts it exactly when nothing is drawn twice, each bitmap fills its cells
   with `#` and `.`, and each join has two or more letters, all with glyphs. It then has each of your
   glyphs and exactly your joins, dot for dot, and no two letters are confused.
+- **The start.** Fresh memory is full of spaces and linked in order, with no cursor and no scroll. A
+  space is dark unless the font draws it.
 - **The picture.** A frame has one line for each line of the screen. Each is a window on its shaped
   row, moved by the scroll, with no dot changed but those under the cursor, which are inverted. The
   only other lines are blank, and belong to a row that's in the report or lies past the last link.
@@ -125,8 +127,7 @@ only tested:
 - **Timing:** which rows are late, and their reports' `row`, `fetched` and `shaped`; in which cycle a
   write lands; and at which moment the scroll and the cursor are read. A console that reported every
   row as late would pass the proofs.
-- **The way in:** reading a sheet, which error a refusal gives, the blank space, and the spaces and
-  links of fresh memory.
+- **The way in:** reading a sheet, and which error a refusal gives.
 - **The way out:** passing each line to `scan`'s closure, collecting them in a `Frame`, its `is_lit`,
   `bitmap` and `pbm`, and the count of pending writes.
 

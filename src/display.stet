@@ -12,7 +12,7 @@ import ./pipeline { Pipeline, Progress }
 import ./screen { Cycle, Screen }
 import ./shapes { Lettering }
 import ./shifter { Shifter }
-import ./words { Word, all_stored, are_in_time_order, is_valid, words_of }
+import ./words { Word, all_stored, are_in_time_order, is_fresh, is_valid, words_of }
 import ./writer { Memory, Scroll, Write, WriteError, Writer }
 
 pub type Display {
@@ -68,6 +68,7 @@ pub type Display {
 pub fn Display.new(take font: Font, screen: Screen) -> Display {
   claim identical(result.font, font) and result.screen == screen
   claim result.is_between_frames() and result.accepted() == []
+  claim is_fresh(result.memory, screen)
 
   // The bytes that it takes are in proportion to the letters of the joins and the cells of memory.
   claim cost.memory()

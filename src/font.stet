@@ -80,6 +80,11 @@ pub fn Font.new(cell: Cell, glyphs: [Glyph], joins: [Join]) -> Font fails FontEr
     result.rules.size == joins.size and result.has_drawn_joins(joins)
   }
 
+  // Fresh memory shows as spaces, which are dark unless the font draws them.
+  claim if succeeds {
+    result.tiles.get(' ') == space and (has_letter(glyphs, ' ') or result.is_dark(space))
+  }
+
   var font = Font { cell, tiles: Map(), rules: [], slices: List.filled(cell.height, List<u32>()) }
 
   blank = List.filled(cell.height, ".".repeat(cell.width))
@@ -91,6 +96,13 @@ pub fn Font.new(cell: Cell, glyphs: [Glyph], joins: [Join]) -> Font fails FontEr
   in_order = glyphs.sorted_by(each => each.letter != ' ')
   for done, glyph in in_order {
     invariant every earlier in in_order[..done] { font.has_drawn_glyph(earlier) }
+    invariant if done == 0 and has_letter(glyphs, ' ') {
+      font.slices[0].size == 0
+    } else {
+      font.tiles.get(' ') == space
+    }
+
+    invariant has_letter(glyphs, ' ') or font.is_dark(space)
     invariant font.cell == cell and are_good_glyphs(cell, in_order[..done])
     invariant every letter: Char {
       font.has_glyph(letter)
@@ -128,7 +140,12 @@ internal fn Font.tile_of(self, letter: Char) -> Tile? { @tiles.get(letter) }
 fn Font.add_glyph(edit self, glyph: Glyph) fails FontError {
   claim @keeps_all_of(old self) and @rules == old @rules
   claim succeeds == (not (old self).has_glyph(glyph.letter) and is_bitmap(glyph.bitmap, @cell, 1))
-  claim if succeeds { @has_drawn_glyph(glyph) }
+  claim if succeeds {
+    @has_drawn_glyph(glyph)
+      and @tiles.get(glyph.letter) is some(tile)
+      and tile == (old @slices)[0].size
+  }
+
   claim every letter: Char {
     letter == glyph.letter or @has_glyph(letter) == (old self).has_glyph(letter)
   }
@@ -277,6 +294,13 @@ spec fn Font.draws(self, first: Int, count: Int, bitmap: [Text]) -> Bool {
 
 internal spec fn Font.are_tiles_of(self, tiles: [Tile], letters: [Char]) -> Bool {
   tiles.size == letters.size and every at, letter in letters { @tiles.get(letter) == tiles[at] }
+}
+
+spec fn Font.is_dark(self, tile: Tile) -> Bool {
+  every line in @slices {
+    line.get(tile) is some(slice)
+      and every x in 0..@cell.width { not is_inked(slice, @cell.width, x) }
+  }
 }
 
 spec fn Font.has_drawn_glyph(self, glyph: Glyph) -> Bool {

@@ -55,6 +55,22 @@ pub spec fn words_of(due: Int, write: Write, font: Font) -> List<Word> {
   }
 }
 
+// Whether its rows are full of spaces and linked in order, with no cursor and no scroll.
+internal spec fn is_fresh(memory: Memory, screen: Screen) -> Bool {
+  memory.rows.size == screen.rows + screen.extra_rows
+    and memory.cursor is none
+    and memory.scroll == Scroll { top: 0, down: 0, right: 0 }
+    and every at, row in memory.rows {
+      row.letters.size == screen.columns + screen.extra_columns
+        and (every letter in row.letters { letter == space })
+        and if at + 1 < memory.rows.size {
+          row.next is some(next) and next == at + 1
+        } else {
+          row.next is none
+        }
+    }
+}
+
 // The memory after one word has landed.
 internal spec fn stored(memory: Memory, store: Store) -> Memory {
   match store {

@@ -9,12 +9,19 @@
 - **Who gets a memory cycle that several want?** The dot shifter, then the writer, then the fetch
   unit. So a busy writer can make a row late, and nothing can delay the beam.
 - **What does a late row look like?** It's blank for that frame, cursor included.
+- **May the fetch unit start a row while the one above it is still being shaped?** No, even if a
+  buffer and the memory are free. Nor does it start a frame's top row during the frame before. Either
+  would save some rows from being late on a screen with few blank lines.
+- **Is a row late if the links had already ended above it?** Yes, if the fetch unit was too far behind
+  to know that, though the row would have been blank anyway. The report could leave it out.
+- **Should a screen that's too large for the machine be refused?** It isn't, since any limit would be
+  a guess. The largest needs 69 GB, and the program ends if it runs out of memory.
 
 ## Rules that must always hold
 1. Where several of my joins match at a letter, I see the longest.
 2. A join takes exactly the cells of its letters, so nothing else on the row moves.
 3. A join never runs past the end of a row.
-4. I can always see the cursor, and the plain letter that it's on.
+4. Wherever the cursor's cell is drawn, I see the cursor, and the plain letter that it's on.
 5. Scrolling moves my picture by whole dots and changes no shape, even one cut by the screen's edge.
 6. A row is either drawn whole and in its place, or is blank and in the report. The console gets
    there with two row buffers and no stored picture.
@@ -35,5 +42,5 @@
 - The space is blank unless the font draws it. Joins may include it, and unwritten cells count as
   spaces.
 - Every letter of a join needs its own glyph, since the cursor can split any join.
-- If the fetch unit is too far behind to know that the links have ended, the screen row is reported
-  as late, though it would have been blank anyway.
+- `line_start` doesn't check its line. Past the picture's last, it counts on into the next frames.
+- A sheet can't draw the letter `␣` itself, since that names the space. `Font.new` can.

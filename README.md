@@ -64,7 +64,9 @@ also saves every frame as a PBM picture.
 
 A cell is up to 32 dots wide. A `Screen` has `columns` and `rows`, and `extra_columns` and
 `extra_rows` to scroll to. Its `line_gap` is 19 and its `blank_lines` 45, unless you give others.
-Each of its numbers, and a cell's height, can be up to 65,535.
+Each of its numbers, and a cell's height, can be up to 65,535, as long as the whole fits in your
+machine. Memory takes 4 bytes a cell, and a `Frame` a bit for each dot. Running out ends the
+program.
 
 ## The machine
 
@@ -78,8 +80,10 @@ Time is counted in memory cycles. A frame is `blank_lines` lines and then the pi
 - The **dot shifter** takes the first `columns + 1` cycles of each picture line, to read bitmaps.
 - The **writer** takes any other cycle in which a write is due: one for each letter, link, cursor or
   scroll.
-- The **fetch unit** gets what's left. Once the beam has freed a buffer, it reads the next row's link
-  and then each of its letters, including those off the screen.
+- The **fetch unit** gets what's left. Once a buffer is free and the row above has been shaped, it
+  reads the next row's link and then each of its letters, including those off the screen. It starts
+  on the top row when the frame's scroll has been read, so with no blank lines that row is always
+  late.
 - The **shaper** follows it, and needs no memory cycles. For each shape it takes a cycle for every
   letter that could still be part of a join, and one more. So a font with long near misses is slower.
 
@@ -93,9 +97,9 @@ and one of 3840 × 2160 dots takes about 2 ms.
 
 These are proved for every font, screen and series of writes.
 
-- **The font.** `Font.new` accepts it exactly when nothing is drawn twice, each bitmap fills its cells
-  with `#` and `.`, and each join has two or more letters, all with glyphs. It then has each of your
-  glyphs and exactly your joins, dot for dot, and no two letters are confused.
+- **The font.** `Font.new` accepts it exactly when nothing is drawn twice, each bitmap fills its
+  cells with `#` and `.`, and each join has two or more letters, all with glyphs. It then has each
+  of your glyphs and exactly your joins, dot for dot, and no two letters are confused.
 - **The start.** Fresh memory is full of spaces and linked in order, with no cursor and no scroll. A
   space is dark unless the font draws it.
 - **The picture.** A frame has one line for each line of the screen. Each is a window on its shaped
@@ -136,6 +140,7 @@ console (tests/model.tests), for every dot and every late row. tests/rules.tests
 whole frames, and tests/limits.tests tries each size at its limit, though not all at once.
 
 The claims are about calls that return, and `next_frame` is proved not to loop forever. Those of
-`scan` are proved with the closure that `next_frame` gives it, and yours can't reach the display.
-It isn't proved that nothing panics: indexes and arithmetic that aren't proved safe are checked at
-run time.
+`scan` are proved with the closure that `next_frame` gives it, and yours can't reach the display. It
+isn't proved that nothing panics: indexes and arithmetic that aren't proved safe are checked at run
+time. So is a caller's mistake: a size outside its range, a dot outside the frame, or a frame whose
+cycles don't fit in an Int.

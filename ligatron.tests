@@ -174,3 +174,19 @@ test "a gap of one cycle, or one blank line, is enough for a write to land" {
   _ = console.next_frame()
   expect console.pending_writes() == 0
 }
+
+// Fetching row 0 takes 4 of the 8 blank cycles, and shaping it takes the rest.
+test "the fetch unit doesn't start a row until the one above it is shaped" {
+  var console =
+    showing(["fff"], Screen { ..small, columns: 3, extra_columns: 0, line_gap: 0, blank_lines: 2 })
+  _ = console.next_frame()
+  expect console.next_frame().late_rows
+    == [LateRow { frame: 1, screen_row: 1, row: 1, deadline: 40, fetched: 0, shaped: 0 }]
+}
+
+test "no row is fetched before its frame, so with no blank lines the top one is always late" {
+  var console = showing([], Screen { ..small, line_gap: 99, blank_lines: 0 })
+  for _ in 0..3 {
+    expect console.next_frame().late_rows.map(late => late.screen_row) == [0]
+  }
+}

@@ -187,7 +187,6 @@ pub fn Display.scan(edit self, beam: fn(Size, [u8])) -> List<LateRow> {
   }
 
   scroll = @memory.scroll
-  spec cursor = @memory.cursor
   cell_height = @font.cell.height
   screen_rows = (@height() + scroll.down).ceil_div(cell_height)
   @pipeline.start_frame(scroll.top, @memory.cursor, screen_rows)
@@ -204,7 +203,6 @@ pub fn Display.scan(edit self, beam: fn(Size, [u8])) -> List<LateRow> {
       old @landed.size < @landed.size or (screen_row == 0 and @screen.line_gap > 0)
     }
 
-    invariant @pipeline.top == scroll.top and @pipeline.cursor == cursor
     invariant @pipeline.reached == screen_row and @lines.size == @lines_above(screen_row, scroll)
     invariant are_top_down(late_rows) and every late in late_rows {
       late.screen_row < screen_row and @names_row(late, @frame_number, scroll)
@@ -213,17 +211,12 @@ pub fn Display.scan(edit self, beam: fn(Size, [u8])) -> List<LateRow> {
     // The lines so far are right, whatever is read and reported for the rows below them.
     invariant every y, line in @lines { @is_final(y, line, scroll, late_rows) }
 
-    spec before = self
-    spec reported = late_rows
     arrival = @pipeline.arrive()
     if arrival is :late(progress) { late_rows.push(@report(screen_row, progress)) }
 
     @scan_row(screen_row, arrival is :ready, scroll, beam)
     prove every y, line in @lines { @is_final(y, line, scroll, late_rows) } by {
       row_of_line(y, scroll.down, cell_height, screen_row)
-      if y < before.lines.size {
-        final_lines_stay(before, self, y, line, scroll, reported, late_rows)
-      }
     }
   }
 
@@ -351,7 +344,6 @@ fn Display.run_pipeline(edit self, cycles: Size, has_memory: Bool) {
   claim adds_only_from(@memory, old @pipeline.fetches, @pipeline.fetches)
 
   @pipeline.run(@memory, cycles, has_memory)
-  proof additions_add_up(@memory, [], old @pipeline.fetches, @pipeline.fetches)
 }
 
 // Gives this cycle to the writer.

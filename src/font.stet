@@ -117,9 +117,6 @@ pub fn Font.new(cell: Cell, glyphs: [Glyph], joins: [Join]) -> Font fails FontEr
     invariant font.cell == cell and every glyph in glyphs { font.has_drawn_glyph(glyph) }
     invariant font.rules.size == done and font.has_drawn_joins(joins[..done])
     invariant are_good_joins(cell, glyphs, joins[..done])
-    invariant every letter: Char {
-      font.has_glyph(letter) == (letter == ' ' or has_letter(glyphs, letter))
-    }
 
     invariant every letters: Text {
       seen.has(letters) == any earlier in joins[..done] { earlier.letters == letters }
@@ -219,11 +216,7 @@ fn cut_line(dots: [u8], count: Size, width: CellWidth, edit slices: List<u32>) {
   claim (old slices).is_prefix_of(slices) and slices.size == old slices.size + count
   claim fit_cells(slices, width) and has_line(slices, old slices.size, width, dots)
 
-  for part in 0..count {
-    invariant (old slices).is_prefix_of(slices) and slices.size == old slices.size + part
-
-    slices.push(pack(dots[part * width..(part + 1) * width]))
-  }
+  for part in 0..count { slices.push(pack(dots[part * width..(part + 1) * width])) }
 }
 
 fn pack(dots: [u8]) -> u32 {

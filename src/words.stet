@@ -110,6 +110,4 @@ pub proof fn insertion_keeps_time_order(landed: [Word], waiting: [Word], added: 
   require every word in added { word.due == due }
 
   claim are_in_time_order(landed + (early + added + late))
-
-  prove are_in_time_order(landed) and are_in_time_order(waiting)
 }

@@ -17,26 +17,6 @@ proof fn row_of_line(y: Int, down: Int, height: Int, screen_row: Int) {
   claim ((y + down) / height <= screen_row) == (y + down < (screen_row + 1) * height)
 }
 
-proof fn final_lines_stay(
-  before: Display,
-  after: Display,
-  y: Int,
-  line: [u8],
-  scroll: Scroll,
-  reported: [LateRow],
-  late_rows: [LateRow],
-) {
-  spec screen_row = (y + scroll.down) / before.font.cell.height
-
-  require 0 <= y, before.allows(scroll), before.is_final(y, line, scroll, reported)
-  require identical(after.font, before.font), after.screen == before.screen
-  require after.pipeline.goes_on_from(before.pipeline)
-  require late_rows.any(late => late.screen_row == screen_row)
-    == reported.any(late => late.screen_row == screen_row)
-
-  claim after.is_final(y, line, scroll, late_rows)
-}
-
 // The dots of a row's tiles are the dots of its shaped letters.
 proof fn tiles_make_window(
   line: [u8],

@@ -117,13 +117,12 @@ These are proved for every font, screen and series of writes.
   and the screen has a free cycle. One that's refused changes nothing. The others land whole, in
   order of time and then of queuing, and never early. None is lost, nothing else changes the memory,
   and a frame that starts with a write due lands at least one letter, link, cursor or scroll.
-- **The size.** The bytes that `Display.new` takes are in proportion to the cells of memory and the
-  letters of the joins, by Stet's model of memory.
+- **The size.** The shaper's table has at most one step for each letter of each join.
 
-The claims are at the top of `Font.new`, `Display.new`, `Display.write`, `Display.scan`,
-`Display.run_pipeline` and `Pipeline.run`, and below the type `Display`. Their terms are defined
-there and in src/shapes.stet, dots.stet, fetches.stet and words.stet. What they record, such as a
-frame's lines, is never compiled.
+The claims are at the top of `Font.new`, `Automaton.new`, `Display.new`, `Display.write`,
+`Display.scan`, `Display.run_pipeline` and `Pipeline.run`, and below the type `Display`. Their terms
+are defined there and in src/shapes.stet, dots.stet, fetches.stet and words.stet. What they record,
+such as a frame's lines, is never compiled.
 
 The proofs stop at the lines that the shifter makes, and don't say when things happen. So these are
 only tested:

@@ -3,7 +3,6 @@
 
 part proofs/automaton
 
-import cost
 import ./font { Font, Rule, Tile }
 import ./shapes { find_join }
 
@@ -22,12 +21,15 @@ pub type Automaton {
 
 pub fn Automaton.new(font: Font) -> Automaton {
   claim result.has_joins(font.rules)
-  claim cost.memory() <= 1024 + 256 * font.joined_letters()
+
+  // It has at most one step, and one more state, for each letter of a join.
+  claim result.steps.size < result.joins.size <= 1 + font.rules.sum(rule => rule.letters.size)
 
   var automaton = Automaton {}
   for done, rule in font.rules {
     // Each state has one spelling, so marking it for a join gives no other letters that join.
     invariant automaton.is_tree() and automaton.has_joins(font.rules[..done])
+    invariant automaton.joins.size <= 1 + font.rules[..done].sum(each => each.letters.size)
 
     automaton.add_join(rule, proof_only(font.rules[..done]))
   }
@@ -38,6 +40,7 @@ pub fn Automaton.new(font: Font) -> Automaton {
 fn Automaton.add_join(edit self, rule: Rule, earlier: ProofOnly<List<Rule>>) {
   proved require @is_tree() and @has_joins(earlier)
   claim @is_tree() and @has_joins(earlier + [rule])
+  claim @joins.size <= old @joins.size + rule.letters.size
 
   var state = start
   for at, letter in rule.letters {

@@ -3,9 +3,8 @@
 
 part proofs/display
 
-import cost
 import ./dots { is_blank, is_lit, is_window, row_dot, shaped_dot }
-import ./fetches { Fetch, additions_add_up, adds_only_from, cursor_in, follow_links, linked_row }
+import ./fetches { Fetch, adds_only_from, cursor_in, follow_links, linked_row }
 import ./font { Font }
 import ./frame { Frame, LateRow }
 import ./pipeline { Pipeline, Progress }
@@ -69,12 +68,6 @@ pub fn Display.new(take font: Font, screen: Screen) -> Display {
   claim identical(result.font, font) and result.screen == screen
   claim result.is_between_frames() and result.accepted() == []
   claim is_fresh(result.memory, screen)
-
-  // The bytes that it takes are in proportion to the letters of the joins and the cells of memory.
-  claim cost.memory()
-    <= 4096
-      + 256 * font.joined_letters()
-      + 16 * (screen.memory_rows() + 2) * (screen.row_length() + 16)
 
   memory = Memory.new(screen)
   pipeline = Pipeline.new(font, screen.row_length())

@@ -267,9 +267,6 @@ spec fn are_good_joins(cell: Cell, glyphs: [Glyph], joins: [Join]) -> Bool {
   }
 }
 
-// How many letters its joins have in all.
-internal spec fn Font.joined_letters(self) -> Int { @rules.sum(rule => rule.letters.size) }
-
 // Whether one line of the tiles from `first` on has these dots.
 spec fn has_line(slices: [u32], first: Int, width: CellWidth, dots: [u8]) -> Bool {
   every x, dot in dots {

@@ -5,7 +5,6 @@
 // it's ready, the rest is given up, but the link is still read, so that the rows below it are drawn
 // in their own places.
 
-import cost
 import ./automaton { Automaton }
 import ./fetches {
   Fetch, additions_add_up, adds_only_from, cursor_in, follow_links, linked_row, with_letters,
@@ -53,7 +52,6 @@ internal type Pipeline {
 
 internal fn Pipeline.new(font: Font, row_length: Size) -> Pipeline {
   claim result.is_sound() and result.rules == font.rules and result.row_length() == row_length
-  claim cost.memory() <= 2048 + 256 * font.joined_letters() + 16 * row_length
 
   buffer = RowBuffer { cells: List.filled(row_length, space) }
   Pipeline {

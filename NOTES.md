@@ -9,13 +9,8 @@
 - **Who gets a memory cycle that several want?** The dot shifter, then the writer, then the fetch
   unit. So a busy writer can make a row late, and nothing can delay the beam.
 - **What does a late row look like?** It's blank for that frame, cursor included.
-- **May the fetch unit start a row while the one above it is still being shaped?** No, even if a
-  buffer and the memory are free. Nor does it start a frame's top row during the frame before. Either
-  would save some rows from being late on a screen with few blank lines.
-- **Is a row late if the links had already ended above it?** Yes, if the fetch unit was too far behind
-  to know that, though the row would have been blank anyway. The report could leave it out.
-- **Should a screen that's too large for the machine be refused?** It isn't, since any limit would be
-  a guess. The largest needs 69 GB, and the program ends if it runs out of memory.
+- **May the space have forms if the font doesn't draw it?** Yes, since every font has a space, as it
+  does for joins. Unwritten cells count as spaces, so a stroke can run on through them.
 
 ## Rules that must always hold
 1. Where several of my joins match at a letter, I see the longest.
@@ -26,6 +21,13 @@
 6. A row is either drawn whole and in its place, or is blank and in the report. The console gets
    there with two row buffers and no stored picture.
 7. Every write that was accepted lands, in order of time, and never before its time.
+8. No stroke dangles: a shape has a stroke on its right exactly when the next shape in its row has
+   that same stroke on its left. None passes either end of a row, or enters or leaves the cursor.
+9. Forms never move a letter, change which join wins or alter the cursor's cell, and scrolling never
+   changes a form.
+10. From the left, two neighboring shapes share the first listed stroke that fits, whatever follows,
+    or else none. Each is drawn in the form with exactly its two sides' strokes.
+11. A font's memory stays in proportion to what's drawn.
 
 ## Other rules that a user would notice
 - The scroll and the cursor are read once a frame, at the writer's first pause in the blank lines, or
@@ -36,11 +38,24 @@
   already been run is refused.
 - A screen with no line gap and no blank lines leaves the writer no cycle, so it refuses every write.
 - Links may form a ring. A row that's shown twice shows its cursor twice.
-- The screen's edge isn't a row's end. A join may lie across it, and a cursor beyond it still splits
-  that join.
+- The screen's edge isn't a row's end. A join or a stroke may lie across it, and a cursor beyond it
+  still splits that join or breaks that stroke.
 - A letter is one Unicode code point, with no normalizing: `ñ` and `n` with a combining tilde differ.
 - The space is blank unless the font draws it. Joins may include it, and unwritten cells count as
   spaces.
 - Every letter of a join needs its own glyph, since the cursor can split any join.
+- In a late row's report, a shape with a stroke on its left counts as shaped only after that stroke's
+  cycle. It doesn't wait for the stroke on its right, and the cycle doesn't wait for another letter.
+- A stroke may be listed and never used, and a form may be one that no row can reach.
+- A stroke's name is taken as it's written, so `␣` there isn't a space. In `Font.new` it may be any
+  text but `-`, and a side with no stroke is `none`.
+
+The owner has decided that these five stay as they are:
+- The fetch unit doesn't start a row while the one above it is being shaped, even if a buffer and the
+  memory are free. Nor does it start a frame's top row during the frame before.
+- A row past the end of the links is reported late if the fetch unit was too far behind to know that,
+  though the row would have been blank anyway.
+- A screen that's too large for the machine isn't refused. The largest needs 69 GB, and the program
+  ends if it runs out of memory.
 - `line_start` doesn't check its line. Past the picture's last, it counts on into the next frames.
 - A sheet can't draw the letter `␣` itself, since that names the space. `Font.new` can.

@@ -17,6 +17,7 @@ pub type CellWidth = font.CellWidth
 pub type CellHeight = font.CellHeight
 pub type Glyph = font.Glyph
 pub type Join = font.Join
+pub type Form = font.Form
 pub type FontError = font.FontError
 pub type SheetError = sheet.SheetError
 

@@ -152,6 +152,17 @@ test "each mistake has its own message" {
   expect "{FontError.unknown_dot("f")}" == "the bitmap of 'f' has something other than # and ."
   expect "{FontError.join_too_short("f")}" == "the join 'f' needs at least two letters"
 
+  expect "{FontError.stroke_listed_twice("low")}" == "the stroke 'low' is listed twice"
+  expect "{FontError.stroke_named_dash}" == "a stroke can't be named '-', which stands for none"
+  expect "{FontError.unlisted_stroke("a", "mid")}" == "a form of 'a' has the unlisted stroke 'mid'"
+  expect "{FontError.form_lacks_stroke("a")}" == "a form of 'a' needs a stroke on at least one side"
+  expect "{FontError.form_lacks_shape("so")}"
+    == "'so' has a form, but isn't one of the glyphs or joins"
+  expect "{FontError.form_drawn_twice("a", "low", none)}"
+    == "the form 'low -' of 'a' is drawn twice"
+  expect "{FontError.form_lacks_ending("o", "high")}"
+    == "'o' needs the form 'high -' too, since a word can end anywhere"
+
   expect "{WriteError.in_the_past(5)}" == "cycle 5 has already passed"
   expect "{WriteError.no_such_row(9)}" == "there's no row 9 in memory"
   expect "{WriteError.outside_row(Place { row: 1, column: 8 })}"

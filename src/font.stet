@@ -1,9 +1,10 @@
-// A typeface: a bitmap for each letter, and a wider one for each join.
+// A typeface: a bitmap for each letter, a wider one for each join, and any forms of those.
 //
 // Every bitmap is cut into tiles of one cell each, so the rest of the console never needs to know
 // whether a cell shows a letter or a part of a join.
 
 import ./dots { fit_cells, is_inked }
+import ./forms { FormKey, Forms, Stroke }
 
 // A line of one tile has to fit the dot shifter's 32-bit input.
 pub type CellWidth = Int where 1 <= it <= 32
@@ -18,6 +19,9 @@ pub data Glyph { letter: Char, bitmap: List<Text> }
 // A rule that draws two or more neighbors as one shape, which is as wide as all of their cells.
 pub data Join { letters: Text, bitmap: List<Text> }
 
+// Another bitmap for a glyph or a join, with a stroke on its left, its right or both.
+pub data Form { letters: Text, left: Text? = none, right: Text? = none, bitmap: List<Text> }
+
 // The number of a cell-sized bitmap. A letter is stored as the tile of its glyph.
 pub type Tile = u32
 
@@ -27,13 +31,20 @@ pub const space: Tile = 0
 // A join in terms of tiles. Its cells are the tiles from first_tile on, one for each letter.
 pub data Rule { letters: List<Tile>, first_tile: Tile }
 
-// Each case has the letters of the glyph or join that's at fault.
+// Each case has the letters of the glyph, join or form that's at fault, or the stroke, or both.
 pub type FontError =
   | drawn_twice(Text)
   | wrong_size(Text)
   | unknown_dot(Text)
   | join_too_short(Text)
   | join_lacks_glyph(Text, Char)
+  | stroke_listed_twice(Text)
+  | stroke_named_dash
+  | unlisted_stroke(Text, Text)
+  | form_lacks_stroke(Text)
+  | form_lacks_shape(Text)
+  | form_drawn_twice(Text, Text?, Text?)
+  | form_lacks_ending(Text, Text)
 
 FontError is Shown {
   fn text(self) -> Text {
@@ -43,6 +54,18 @@ FontError is Shown {
       :unknown_dot(letters) => "the bitmap of '{letters}' has something other than # and ."
       :join_too_short(letters) => "the join '{letters}' needs at least two letters"
       :join_lacks_glyph(letters, letter) => "the join '{letters}' needs a glyph for '{letter}'"
+      :stroke_listed_twice(stroke) => "the stroke '{stroke}' is listed twice"
+      :stroke_named_dash => "a stroke can't be named '-', which stands for none"
+      :unlisted_stroke(letters, stroke) =>
+        "a form of '{letters}' has the unlisted stroke '{stroke}'"
+      :form_lacks_stroke(letters) => "a form of '{letters}' needs a stroke on at least one side"
+      :form_lacks_shape(letters) => "'{letters}' has a form, but isn't one of the glyphs or joins"
+      :form_drawn_twice(letters, left, right) => {
+        "the form '{left else "-"} {right else "-"}' of '{letters}' is drawn twice"
+      }
+      :form_lacks_ending(letters, left) => {
+        "'{letters}' needs the form '{left} -' too, since a word can end anywhere"
+      }
     }
   }
 }
@@ -51,6 +74,11 @@ pub type Font {
   pub readonly cell: Cell,
   tiles: Map<Char, Tile>,
   internal readonly rules: List<Rule>,
+  internal readonly forms: Forms = Forms.new(),
+
+  // What a form's names stand for: each join's first tile, and each stroke's place in the list.
+  join_tiles: Map<Text, Tile> = Map(),
+  strokes: Map<Text, Stroke> = Map(),
 
   // slices[line][tile] is one line of one tile, with its rightmost dot in the lowest bit. A scan
   // line reads the same line of many tiles, so those are kept together.
@@ -67,8 +95,15 @@ pub type Font {
     tile < @slices[0].size and every other: Char { other == letter or @tiles.get(other) != tile }
   }
 
-// The space is blank, unless it's one of the glyphs. The order of the joins doesn't matter.
-pub fn Font.new(cell: Cell, glyphs: [Glyph], joins: [Join]) -> Font fails FontError {
+// The space is blank, unless it's one of the glyphs. The strokes are in order of preference, and
+// the order of the joins and of the forms doesn't matter.
+pub fn Font.new(
+  cell: Cell,
+  glyphs: [Glyph],
+  joins: [Join],
+  strokes: [Text] = [],
+  forms: [Form] = [],
+) -> Font fails FontError {
   claim succeeds == (are_good_glyphs(cell, glyphs) and are_good_joins(cell, glyphs, joins))
 
   // The font has each glyph and just these joins, dot for dot.
@@ -112,21 +147,21 @@ pub fn Font.new(cell: Cell, glyphs: [Glyph], joins: [Join]) -> Font fails FontEr
     font.add_glyph(glyph)
   }
 
-  var seen = Set<Text>()
   for done, join in joins {
     invariant font.cell == cell and every glyph in glyphs { font.has_drawn_glyph(glyph) }
     invariant font.rules.size == done and font.has_drawn_joins(joins[..done])
     invariant are_good_joins(cell, glyphs, joins[..done])
 
     invariant every letters: Text {
-      seen.has(letters) == any earlier in joins[..done] { earlier.letters == letters }
+      font.join_tiles.has(letters) == any earlier in joins[..done] { earlier.letters == letters }
     }
 
-    if seen.has(join.letters) { fail :drawn_twice(join.letters) }
-    _ = seen.add(join.letters)
+    if font.join_tiles.has(join.letters) { fail :drawn_twice(join.letters) }
     font.add_join(join)
   }
 
+  font.add_strokes(strokes)
+  font.add_forms(forms)
   font
 }
 
@@ -174,6 +209,53 @@ fn Font.add_join(edit self, join: Join) fails FontError {
   if letters.size < 2 { fail :join_too_short(join.letters) }
   first_tile = @add_tiles(join.letters, join.bitmap)
   @rules.push(Rule { letters, first_tile })
+  @join_tiles[join.letters] = first_tile
+}
+
+fn Font.add_strokes(edit self, strokes: [Text]) fails FontError {
+  for place, name in strokes {
+    if name == "-" { fail :stroke_named_dash }
+    if @strokes.has(name) { fail :stroke_listed_twice(name) }
+    @strokes[name] = u32(place)
+  }
+}
+
+fn Font.add_forms(edit self, forms: [Form]) fails FontError {
+  for form in forms { @add_form(form) }
+
+  // The form that ends a word may be drawn after those that go on.
+  for form in forms {
+    if form.left is some(left) and not @forms.tiles.has(FormKey { ..@key_of(form), right: none }) {
+      fail :form_lacks_ending(form.letters, left)
+    }
+  }
+}
+
+fn Font.add_form(edit self, form: Form) fails FontError {
+  if form.left is none and form.right is none { fail :form_lacks_stroke(form.letters) }
+  key = @key_of(form)
+  if @forms.tiles.has(key) { fail :form_drawn_twice(form.letters, form.left, form.right) }
+  first_tile = @add_tiles(form.letters, form.bitmap)
+  @forms.add(key, first_tile)
+}
+
+fn Font.key_of(self, form: Form) -> FormKey fails FontError {
+  FormKey {
+    shape: @shape_of(form.letters) else fail :form_lacks_shape(form.letters),
+    left: @stroke_of(form.letters, form.left),
+    right: @stroke_of(form.letters, form.right),
+  }
+}
+
+// The first tile of the glyph or join that has these letters.
+fn Font.shape_of(self, letters: Str) -> Tile? {
+  if letters.char_list() is [letter] { @tiles.get(letter) } else { @join_tiles.get(letters) }
+}
+
+// The stroke on one side of a form of these letters, if it has one there.
+fn Font.stroke_of(self, letters: Str, side: Text?) -> Stroke? fails FontError {
+  name = try side
+  @strokes.get(name) else fail :unlisted_stroke(letters, name)
 }
 
 // Cuts a bitmap into a tile for each letter, and returns the first.

@@ -145,6 +145,13 @@ test "each mistake has its own message" {
     == "line 1: expected 'cell', a width of 1 to 32 and a height"
   expect "{SheetError.expected_dots(7)}"
     == "line 7: expected a run of dots for each name after 'draw'"
+  expect "{SheetError.expected_strokes(2)}" == "line 2: expected the strokes' names after 'strokes'"
+  expect "{SheetError.misplaced_strokes(5)}"
+    == "line 5: 'strokes' may only come once, next after 'cell'"
+  expect "{SheetError.expected_form(3)}"
+    == "line 3: expected 'form', two strokes or -, and the letters to draw"
+  expect "{SheetError.expected_form_dots(4)}"
+    == "line 4: expected a run of dots for each name after the strokes"
 
   expect "{FontError.drawn_twice("fi")}" == "'fi' is drawn twice"
   expect "{FontError.wrong_size("fi")}"

@@ -2,17 +2,30 @@
 //
 //   // A comment.
 //   cell 3 2
+//   strokes low high
 //
 //   draw a b ab
 //   .#. #.. .#.#..
 //   #.# ##. #.###.
 //
+//   form - low a b
+//   .#. #..
+//   #.# ###
+//
 // A name of one letter is a glyph, and a longer one is a join. In a name, ␣ stands for a space.
+// `form` is followed by the strokes on the left and on the right, with - for none.
 
-import ./font { Cell, CellHeight, CellWidth, Font, FontError, Glyph, Join }
+import ./font { Cell, CellHeight, CellWidth, Font, FontError, Form, Glyph, Join }
 
 // Each case has a line number, counting from 1.
-pub type SheetError = expected_cell(Int) | expected_draw(Int) | expected_dots(Int)
+pub type SheetError =
+  | expected_cell(Int)
+  | expected_draw(Int)
+  | expected_dots(Int)
+  | expected_strokes(Int)
+  | misplaced_strokes(Int)
+  | expected_form(Int)
+  | expected_form_dots(Int)
 
 SheetError is Shown {
   fn text(self) -> Text {
@@ -20,6 +33,12 @@ SheetError is Shown {
       :expected_cell(line) => "line {line}: expected 'cell', a width of 1 to 32 and a height"
       :expected_draw(line) => "line {line}: expected 'draw' and the letters to draw"
       :expected_dots(line) => "line {line}: expected a run of dots for each name after 'draw'"
+      :expected_strokes(line) => "line {line}: expected the strokes' names after 'strokes'"
+      :misplaced_strokes(line) => "line {line}: 'strokes' may only come once, next after 'cell'"
+      :expected_form(line) =>
+        "line {line}: expected 'form', two strokes or -, and the letters to draw"
+      :expected_form_dots(line) =>
+        "line {line}: expected a run of dots for each name after the strokes"
     }
   }
 }
@@ -30,26 +49,47 @@ pub fn parse(sheet: Str) -> Font fails SheetError | FontError {
   cell = parse_cell(lines, at) else fail SheetError.expected_cell(at + 1)
   at = skip_comments(lines, at + 1)
 
-  var glyphs = List<Glyph>(), joins = List<Join>()
+  var strokes = List<Text>()
+  heading = (lines.get(at) else "").words().list()
+  if heading is ["strokes", ..] {
+    if heading.size < 2 { fail SheetError.expected_strokes(at + 1) }
+    strokes = heading[1..].map(name => copy name)
+    at = skip_comments(lines, at + 1)
+  }
+
+  var glyphs = List<Glyph>(), joins = List<Join>(), forms = List<Form>()
   while at < lines.size {
     decreases lines.size - at
 
     words = lines[at].words().list()
-    if words.size < 2 or words[0] != "draw" { fail SheetError.expected_draw(at + 1) }
-    names = words[1..]
-    for index, bitmap in parse_bitmaps(lines, at + 1, names.size, cell.height) {
-      letters = names[index].replace("␣", " ")
-      if letters.char_list() is [letter] {
-        glyphs.push(Glyph { letter, bitmap })
-      } else {
-        joins.push(Join { letters, bitmap })
+    match words {
+      ["draw", _, ..] => {
+        for (letters, bitmap) in parse_block(lines, at + 1, words[1..], cell.height) {
+          if letters.char_list() is [letter] {
+            glyphs.push(Glyph { letter, bitmap })
+          } else {
+            joins.push(Join { letters, bitmap })
+          }
+        }
       }
+      ["form", left, right, _, ..] => {
+        block = parse_block(lines, at + 1, words[3..], cell.height) catch :expected_dots(line) {
+          fail SheetError.expected_form_dots(line)
+        }
+
+        for (letters, bitmap) in block {
+          forms.push(Form { letters, left: parse_side(left), right: parse_side(right), bitmap })
+        }
+      }
+      ["form", ..] => fail SheetError.expected_form(at + 1)
+      ["strokes", ..] => fail SheetError.misplaced_strokes(at + 1)
+      else => fail SheetError.expected_draw(at + 1)
     }
 
     at = skip_comments(lines, at + 1 + cell.height)
   }
 
-  Font.new(cell, glyphs, joins)
+  Font.new(cell, glyphs, joins, strokes, forms)
 }
 
 // Returns the first line from start on that isn't blank or a comment, or else the number of lines.
@@ -72,15 +112,30 @@ fn parse_cell(lines: [Str], at: Size) -> Cell? {
   }
 }
 
-// Reads bitmaps that stand side by side.
-fn parse_bitmaps(lines: [Str], start: Size, count: Size, height: CellHeight) -> List<List<Text>> {
-  var bitmaps = List.filled(count, List<Text>())
+fn parse_side(word: Str) -> Text? {
+  if word == "-" { none } else { word }
+}
+
+// Reads bitmaps that stand side by side, and returns each with the letters that its name stands
+// for.
+fn parse_block(
+  lines: [Str],
+  start: Size,
+  names: [Str],
+  height: CellHeight,
+) -> List<(Text, List<Text>)> {
+  var drawings = names.map(name => (name.replace("␣", " "), List<Text>()))
   for at in start..start + height {
     line = lines.get(at) else fail SheetError.expected_dots(at + 1)
     runs = line.words().list()
-    if runs.size != count { fail SheetError.expected_dots(at + 1) }
-    for index, run in runs { bitmaps[index].push(run) }
+
+    // A heading that's out of place may have just as many words as the block has names.
+    if runs.size != names.size or runs is ["strokes" | "form", ..] {
+      fail SheetError.expected_dots(at + 1)
+    }
+
+    for index, run in runs { drawings[index].1.push(run) }
   }
 
-  bitmaps
+  drawings
 }

@@ -1,4 +1,5 @@
-// A font's forms: the other bitmaps of its glyphs and joins, which strokes enter or leave.
+// A font's forms: the other bitmaps of its glyphs and joins, which strokes enter or leave. The
+// shaper has its own copy of this table, so reading it takes no memory cycle.
 
 import ./font { Tile }
 
@@ -8,11 +9,39 @@ pub type Stroke = u32
 // A glyph or a join, with the strokes on its sides. `shape` is the first tile of its plain form.
 pub data FormKey { shape: Tile, left: Stroke? = none, right: Stroke? = none }
 
+// A stroke between two shapes, and the first tiles of the forms that it leaves and enters.
+pub data Connection { stroke: Stroke, left_tile: Tile, right_tile: Tile }
+
+// A form with a stroke on its left and none on its right.
+data Ending { stroke: Stroke, first_tile: Tile }
+
 pub type Forms {
   // The first tile of each form. Those that aren't drawn take no room.
   pub readonly tiles: Map<FormKey, Tile> = Map(),
+
+  // Each shape's endings. Only their strokes can enter it, however many the font lists.
+  endings: Map<Tile, List<Ending>> = Map(),
 }
 
 pub fn Forms.new() -> Forms { Forms {} }
 
-pub fn Forms.add(edit self, key: FormKey, first_tile: Tile) { @tiles[key] = first_tile }
+pub fn Forms.add(edit self, key: FormKey, first_tile: Tile) {
+  @tiles[key] = first_tile
+  if key.left is some(stroke) and key.right is none {
+    @endings.get_or_insert(key.shape, []).push(Ending { stroke, first_tile })
+  }
+}
+
+// The first listed stroke that fits between two shapes, of which the left one was entered by
+// `given`.
+pub fn Forms.connect(self, left: Tile, given: Stroke?, right: Tile) -> Connection? {
+  var best: Connection? = none
+  for ending in try @endings.get(right) {
+    if best is some(found) and found.stroke < ending.stroke { continue }
+    if @tiles.get(FormKey { shape: left, left: given, right: ending.stroke }) is some(left_tile) {
+      best = Connection { stroke: ending.stroke, left_tile, right_tile: ending.first_tile }
+    }
+  }
+
+  best
+}

@@ -10,6 +10,7 @@ import ./fetches {
   Fetch, additions_add_up, adds_only_from, cursor_in, follow_links, linked_row, with_letters,
 }
 import ./font { Font, Rule, Tile, space }
+import ./forms { Forms }
 import ./shaper { Shaper, finished_row_is_right }
 import ./shapes { Lettering }
 import ./writer { Memory, Place }
@@ -26,6 +27,7 @@ type Link = unread | leads_to(Int?)
 
 internal type Pipeline {
   automaton: Automaton,
+  pub readonly forms: Forms,
   buffers: [RowBuffer; 2],
   pub readonly cursor: Place? = none,
 
@@ -56,6 +58,7 @@ internal fn Pipeline.new(font: Font, row_length: Size) -> Pipeline {
   buffer = RowBuffer { cells: List.filled(row_length, space) }
   Pipeline {
     automaton: Automaton.new(font),
+    forms: font.forms,
     buffers: [buffer, buffer],
     shaper: Shaper.new(row_length, none),
     rules: proof_only(font.rules),
@@ -169,7 +172,7 @@ fn Pipeline.fill(edit self, letters: [Tile], cycles: Size, has_memory: Bool) -> 
       and shaper.cursor == @shaper.cursor
 
     if shaper.is_waiting(after) { break }
-    shaper.step(@automaton, edit buffer.cells, min(before + cycle, after))
+    shaper.step(@automaton, @forms, edit buffer.cells, min(before + cycle, after))
     if shaper.settled == length {
       proof finished_row_is_right(shaper, @automaton, @rules, known, buffer.cells)
       return cycle + 1

@@ -3,14 +3,21 @@
 //
 // It looks at one cell in each cycle, for as long as some join could still match. Then it settles
 // the longest join that it passed, or else one plain letter, and goes back to the cell after that.
+//
+// A shape is settled as if the word ended there. If a stroke fits between it and the shape before,
+// that takes one more cycle, in which both get their forms.
 
 part proofs/shaper
 
 import ./automaton { Automaton, State, start }
 import ./font { Rule, Tile }
+import ./forms { Forms, Stroke }
 import ./shapes { Lettering }
 
 data Match { first_tile: Tile, size: Size }
+
+// A shape that has been settled: its first cell, its plain form's first tile and its left stroke.
+data Settled { from: Size, shape: Tile, left: Stroke? }
 
 pub type Shaper {
   pub readonly row_length: Size,
@@ -25,6 +32,10 @@ pub type Shaper {
   probe: Size = 0,
   state: State = start,
   longest: Match? = none,
+
+  // The shape that ends at settled, and whether this cycle is the one for a stroke that leaves it.
+  last: Settled? = none,
+  is_connecting: Bool = false,
 }
   // A join lies within the letters that were looked at, which stop at the row's end and the cursor.
   claim @settled <= @probe <= @row_length
@@ -45,7 +56,13 @@ pub fn Shaper.new(row_length: Size, cursor: Size?) -> Shaper {
 pub fn Shaper.is_waiting(self, fetched: Size) -> Bool { fetched <= @probe < @row_length }
 
 // Runs one cycle on a row whose first cells have been fetched.
-pub inline fn Shaper.step(edit self, automaton: Automaton, edit cells: [Tile], fetched: Size) {
+pub inline fn Shaper.step(
+  edit self,
+  automaton: Automaton,
+  forms: Forms,
+  edit cells: [Tile],
+  fetched: Size,
+) {
   require cells.size == @row_length, @settled < @row_length
 
   // Only the cells that it settles change, and never the one under the cursor.
@@ -107,20 +124,38 @@ pub inline fn Shaper.step(edit self, automaton: Automaton, edit cells: [Tile], f
       }
     }
 
-    @settle(edit cells)
+    @settle(forms, edit cells)
   }
 }
 
-inline fn Shaper.settle(edit self, edit cells: [Tile]) {
+inline fn Shaper.settle(edit self, forms: Forms, edit cells: [Tile]) {
   proved require @settled < @row_length
 
-  var end = @settled + 1
-  if @longest is some(join) {
-    end = @settled + join.size
-    for part in 0..join.size { cells[@settled + part] = u32(join.first_tile + part) }
+  shape = @longest else Match { first_tile: cells[@settled], size: 1 }
+  end = @settled + shape.size
+  var left: Stroke? = none
+  if @last is some(last)
+      and @cursor != last.from
+      and @cursor != @settled
+      and forms.connect(last.shape, last.left, shape.first_tile) is some(connection) {
+    if not @is_connecting {
+      @is_connecting = true
+      return
+    }
+
+    left = connection.stroke
+    draw(edit cells, last.from, @settled, connection.left_tile)
+    draw(edit cells, @settled, end, connection.right_tile)
+  } else if @longest is not none {
+    draw(edit cells, @settled, end, shape.first_tile)
   }
 
-  self = Shaper { ..self, settled: end, probe: end, state: start, longest: none }
+  last = Settled { from: @settled, shape: shape.first_tile, left }
+  self = Shaper { row_length: @row_length, cursor: @cursor, settled: end, probe: end, last }
+}
+
+inline fn draw(edit cells: [Tile], from: Size, to: Size, first_tile: Tile) {
+  for column in from..to { cells[column] = u32(first_tile + column - from) }
 }
 
 // The claims above use these definitions, which are never compiled.

@@ -24,7 +24,7 @@ fn shaped(joins: [Str], text: Str, cursor: Size? = none) -> Text {
 
   automaton = Automaton.new(font)
   var cells = tiles_of(font, text), shaper = Shaper.new(text.size, cursor)
-  while shaper.settled < text.size { shaper.step(automaton, edit cells, text.size) }
+  while shaper.settled < text.size { shaper.step(automaton, font.forms, edit cells, text.size) }
   cells.map(tile => names[tile]).join("")
 }
 
@@ -59,10 +59,10 @@ test "the shaper waits for a letter that could make a longer join" {
   font = font_of("fi", ["ff", "ffi"])
   automaton = Automaton.new(font)
   var cells = tiles_of(font, "ff "), shaper = Shaper.new(3, none)
-  for _ in 0..9 { shaper.step(automaton, edit cells, 2) }
+  for _ in 0..9 { shaper.step(automaton, font.forms, edit cells, 2) }
   expect shaper.settled == 0
 
   cells[2] = tiles_of(font, "i")[0]
-  for _ in 0..2 { shaper.step(automaton, edit cells, 3) }
+  for _ in 0..2 { shaper.step(automaton, font.forms, edit cells, 3) }
   expect shaper.settled == 3 and cells[0] == font.rules[1].first_tile
 }

@@ -2,9 +2,16 @@
 // comparing letters, looks up each dot by itself and runs every cycle. It calls none of the
 // package.
 
-import ligatron { Cell, Glyph, Join, LateRow, Place, Screen, Scroll, Write }
+import ligatron { Cell, Form, Glyph, Join, LateRow, Place, Screen, Scroll, Write }
 
-pub data Typeface { cell: Cell, glyphs: List<Glyph>, joins: List<Join> }
+pub data Typeface {
+  cell: Cell,
+  glyphs: List<Glyph>,
+  joins: List<Join>,
+  strokes: List<Text> = [],
+  forms: List<Form> = [],
+}
+
 pub data Timed { at: Int, write: Write }
 pub data Picture { bitmap: List<Text>, late_rows: List<LateRow> }
 
@@ -19,24 +26,57 @@ fn Typeface.has_join_from(self, letters: [Char]) -> Bool {
   @joins.any(join => join.letters.starts_with(beginning))
 }
 
-// The bitmap that's drawn from this column on, if no earlier join covers it.
-fn Typeface.shape_at(self, letters: [Char], column: Int, cursor: Int?) -> List<Text> {
+// The glyph or join that's drawn from this column on, if no earlier join covers it, in its plain
+// form.
+fn Typeface.shape_at(self, letters: [Char], column: Int, cursor: Int?) -> Form {
   end = if cursor is some(at) and column <= at < letters.size { at } else { letters.size }
   rest = text_of(letters[column..end])
   matches = @joins.filter(join => rest.starts_with(join.letters))
-  if matches.max_by(join => join.letters.size) is some(longest) { return longest.bitmap }
+  if matches.max_by(join => join.letters.size) is some(longest) {
+    return Form { letters: longest.letters, bitmap: longest.bitmap }
+  }
 
   glyph = @glyphs.first_where(each => each.letter == letters[column])
-  glyph?.bitmap else List.filled(@cell.height, ".".repeat(@cell.width))
+  bitmap = glyph?.bitmap else List.filled(@cell.height, ".".repeat(@cell.width))
+  Form { letters: "{letters[column]}", bitmap }
+}
+
+fn Typeface.find_form(self, letters: Str, left: Text?, right: Text?) -> read Form? {
+  @forms.first_where(form => form.letters == letters and form.left == left and form.right == right)
+}
+
+// The stroke between a shape that starts at this column and the one before it.
+fn Typeface.stroke_into(self, shape: Form, column: Int, before: Form?, cursor: Int?) -> Text? {
+  if cursor == column or cursor == column - 1 { return none }
+  neighbor = try before
+  @strokes.first_where(stroke => {
+    @find_form(neighbor.letters, neighbor.left, stroke) is not none
+      and @find_form(shape.letters, stroke, none) is not none
+  })
 }
 
 pub fn Typeface.draw_row(self, letters: [Char], cursor: Int?) -> List<Text> {
+  var shapes = List<Form>(), column = 0
+  while column < letters.size {
+    var shape = @shape_at(letters, column, cursor)
+    shape.left = @stroke_into(shape, column, shapes.last(), cursor)
+    column += shape.letters.char_count()
+    shapes.push(shape)
+  }
+
   var lines: List<Text> = List.filled(@cell.height, "")
-  while lines[0].size < letters.size * @cell.width {
-    column = lines[0].size / @cell.width
-    for y, dots in @shape_at(letters, column, cursor) {
+  for at, shape in shapes {
+    right = shapes.get(at + 1)?.left
+    form = if shape.left is none and right is none {
+      shape
+    } else {
+      @find_form(shape.letters, shape.left, right) else panic("a stroke only fits forms that exist")
+    }
+
+    is_cursor = cursor == lines[0].size / @cell.width
+    for y, dots in form.bitmap {
       for dot in dots.bytes {
-        lines[y].push(if (dot == '#') != (cursor == column) { '#' } else { '.' })
+        lines[y].push(if (dot == '#') != is_cursor { '#' } else { '.' })
       }
     }
   }
@@ -57,9 +97,9 @@ data Fetch {
 
 // The cycle in which each cell is shaped, as far as the letters so far decide that. For each shape,
 // the shaper spends a cycle on every letter that could still be in a join, and one more. It can't
-// see a letter until it has come.
+// see a letter until it has come. A stroke on the shape's left takes another cycle after those.
 fn Typeface.shaping_times(self, fetch: Fetch, length: Int) -> List<Int> {
-  var shaped = List<Int>(), time = 0
+  var shaped = List<Int>(), time = 0, before: Form? = none
   while shaped.size < length {
     column = shaped.size
     for look in column..=length {
@@ -69,7 +109,11 @@ fn Typeface.shaping_times(self, fetch: Fetch, length: Int) -> List<Int> {
       if not @has_join_from(fetch.letters[column..look + 1]) { break }
     }
 
-    shaped.grow_by(@shape_at(fetch.letters, column, fetch.cursor)[0].size / @cell.width, time)
+    shape = @shape_at(fetch.letters, column, fetch.cursor)
+    left = @stroke_into(shape, column, before, fetch.cursor)
+    if left is not none { time += 1 }
+    shaped.grow_by(shape.letters.char_count(), time)
+    before = Form { ..shape, left }
   }
 
   shaped

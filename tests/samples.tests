@@ -140,5 +140,5 @@ pub fn any_write(edit rng: Rng, screen: Screen, cell: Cell) -> Write {
 }
 
 pub fn display_of(face: Typeface, screen: Screen) -> Display {
-  Display.new(Font.new(face.cell, face.glyphs, face.joins), screen)
+  Display.new(Font.new(face.cell, face.glyphs, face.joins, face.strokes, face.forms), screen)
 }

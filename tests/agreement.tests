@@ -2,14 +2,14 @@ import ligatron { Place, Scroll }
 import random
 import ./model { Model, Timed }
 import ./samples {
-  any_place, any_screen, any_typeface, any_words, any_write, display_of, large_screen,
-  large_typeface,
+  any_place, any_screen, any_script, any_words, any_write, display_of, large_screen, large_typeface,
+  with_any_forms,
 }
 
 // Runs a random session on both consoles. Returns how many of its frames had a late row.
-fn compare(seed: Int) -> Int {
+fn compare(seed: Int, is_cursive: Bool) -> Int {
   var rng = random.new(seed)
-  face = any_typeface(edit rng)
+  face = any_script(edit rng, is_cursive)
   screen = any_screen(edit rng)
   var real = display_of(face, screen), plain = Model.new(face, screen), late_frames = 0
   for _ in 0..4 {
@@ -38,20 +38,24 @@ fn compare(seed: Int) -> Int {
   late_frames
 }
 
-test "every dot and every late row agrees with the plain console" (seed: u32) { _ = compare(seed) }
+test "every dot and every late row agrees with the plain console" (seed: u32) {
+  _ = compare(seed, each(false, true))
+}
 
 test "they agree on a fixed run of sessions, of which many have late rows and many don't" {
   set_time_limit(120s)
+  is_cursive = each(false, true)
   var late_frames = 0
-  for seed in 0..500 { late_frames += compare(seed) }
+  for seed in 0..500 { late_frames += compare(seed, is_cursive) }
   expect 400 < late_frames < 1600
 }
 
 // Runs a session at a real size on both consoles. A page is written and scrolled, and then comes a
 // burst of hundreds of writes for a few cycles. Returns how many rows were late in each frame.
-fn compare_large(seed: Int) -> List<Size> {
+fn compare_large(seed: Int, is_cursive: Bool) -> List<Size> {
   var rng = random.new(seed)
-  face = large_typeface(edit rng)
+  var face = large_typeface(edit rng)
+  if is_cursive { face = with_any_forms(edit rng, face) }
   screen = large_screen(edit rng)
   var real = display_of(face, screen), plain = Model.new(face, screen), writes = List<Timed>()
   for row in 0..screen.memory_rows() {
@@ -102,9 +106,10 @@ fn compare_large(seed: Int) -> List<Size> {
 
 test "they agree at the size of a real typeface and terminal, with and without late rows" {
   set_time_limit(120s)
+  is_cursive = each(false, true)
   var whole_pages = 0, partly_late = 0
   for seed in 0..16 {
-    late_rows = compare_large(seed)
+    late_rows = compare_large(seed, is_cursive)
     whole_pages += Int(late_rows[0] == 0)
     partly_late += Int(0 < late_rows[1] < 20)
   }

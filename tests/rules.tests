@@ -1,9 +1,9 @@
 // The rules in NOTES.md, as the designer would check them: by looking at frames.
 
-import ligatron { Cell, Display, Glyph, Join, Place, Screen, Scroll }
+import ligatron { Cell, Display, Form, Glyph, Join, Place, Screen, Scroll }
 import random { Rng }
 import ./model { Typeface }
-import ./samples { any_place, any_screen, any_text, any_typeface, display_of }
+import ./samples { any_place, any_screen, any_script, any_text, display_of }
 
 // The same screen, with so much time that no row can be late.
 fn unhurried(screen: Screen) -> Screen { Screen { ..screen, line_gap: 60, blank_lines: 4 } }
@@ -72,7 +72,7 @@ test "every small row gets its longest joins, with every set of joins and every 
 
 test "each row looks just as it would if it were alone" (seed: u32) {
   var rng = random.new(seed)
-  face = any_typeface(edit rng)
+  face = any_script(edit rng, each(false, true))
   screen = whole(any_screen(edit rng))
   page = any_page(edit rng, screen)
   var together = showing(face, screen, page), apart = List<Text>()
@@ -84,14 +84,80 @@ test "each row looks just as it would if it were alone" (seed: u32) {
   expect together.next_frame().bitmap() == apart
 }
 
+// The same typeface, redrawn so that each cell spells its shape, its place in that shape, and that
+// form's strokes: 4 dots for the shape, then 2 each for the place, the left and the right.
+fn labeled(face: Typeface) -> Typeface {
+  var names = face.glyphs.map(glyph => "{glyph.letter}") + face.joins.map(join => join.letters)
+  names.push_unique(" ")
+  var redrawn = Typeface {
+    cell: Cell { width: 10, height: 1 },
+    glyphs: [],
+    joins: [],
+    strokes: face.strokes,
+  }
+
+  for form in names.map(letters => Form { letters, bitmap: [] }) + face.forms {
+    shape = names.find(form.letters) else panic("every form has a shape")
+    sides = 4 * label_of(face, form.left) + label_of(face, form.right)
+    parts = List.filled_by(
+      form.letters.char_count(),
+      part => (64 * shape + 16 * part + sides).to_radix(2, 10),
+    )
+    bitmap: List<Text> = [parts.join("").replace("1", "#").replace("0", ".")]
+    if sides != 0 {
+      redrawn.forms.push(Form { ..form, bitmap })
+    } else if form.letters.char_list() is [letter] {
+      redrawn.glyphs.push(Glyph { letter, bitmap })
+    } else {
+      redrawn.joins.push(Join { letters: form.letters, bitmap })
+    }
+  }
+
+  redrawn
+}
+
+fn label_of(face: Typeface, side: Text?) -> Int {
+  name = side else return 0
+  1 + (face.strokes.find(name) else panic("every stroke is listed"))
+}
+
+test "no stroke dangles, and forms change nothing but the strokes" (seed: u32) {
+  var rng = random.new(seed)
+  face = labeled(any_script(edit rng, true))
+  screen = whole(any_screen(edit rng))
+  page = any_page(edit rng, screen)
+  cursor = any_place(edit rng, screen)
+  var cursive = showing(face, screen, page)
+  var plain = showing(Typeface { ..face, forms: [] }, screen, page)
+  cursive.write(0, :cursor(cursor))
+  plain.write(0, :cursor(cursor))
+  plain_lines = plain.next_frame().bitmap()
+  for row, line in cursive.next_frame().bitmap() {
+    var leaving = ".."
+    for column in 0..screen.columns {
+      label = line[10 * column..10 * column + 10]
+      plain_label = plain_lines[row][10 * column..10 * column + 10]
+      if cursor == Place { row, column } {
+        expect label == plain_label and leaving == ".."
+      } else {
+        expect label[..6] == plain_label[..6]
+        if label[4..6] == ".." { expect label[6..8] == leaving }
+        leaving = label[8..]
+      }
+    }
+
+    expect leaving == ".."
+  }
+}
+
 test "the cursor's cell always shows its own letter, inverted" (seed: u32) {
   var rng = random.new(seed)
-  face = any_typeface(edit rng)
+  face = any_script(edit rng, each(false, true))
   Cell { width, height } = face.cell
   screen = whole(any_screen(edit rng))
   page = any_page(edit rng, screen)
   var joined = showing(face, screen, page)
-  var plain = showing(Typeface { ..face, joins: [] }, screen, page)
+  var plain = showing(Typeface { ..face, joins: [], forms: [] }, screen, page)
   letters = plain.next_frame().bitmap()
   for row in 0..screen.rows {
     for column in 0..screen.columns {
@@ -104,7 +170,7 @@ test "the cursor's cell always shows its own letter, inverted" (seed: u32) {
 
 test "a scrolled screen is a window on one unchanging picture" (seed: u32) {
   var rng = random.new(seed)
-  face = any_typeface(edit rng)
+  face = any_script(edit rng, each(false, true))
   screen = unhurried(any_screen(edit rng))
   page = any_page(edit rng, screen)
   cursor = any_place(edit rng, screen)
@@ -122,7 +188,7 @@ test "a scrolled screen is a window on one unchanging picture" (seed: u32) {
 
 test "however busy the writer is, a row is either right, or blank and reported" (seed: u32) {
   var rng = random.new(seed)
-  face = any_typeface(edit rng)
+  face = any_script(edit rng, each(false, true))
   screen = Screen { ..any_screen(edit rng), line_gap: rng.between(1, 12) }
   page = any_page(edit rng, screen)
   scroll = Scroll { down: rng.below(face.cell.height) }

@@ -1,7 +1,7 @@
 // Random fonts, screens and writes. The small ones have few letters, so joins match and overlap
 // often. The large ones are of the size of a real typeface and terminal.
 
-import ligatron { Cell, Display, Font, Glyph, Join, Place, Screen, Scroll, Write }
+import ligatron { Cell, Display, Font, Form, Glyph, Join, Place, Screen, Scroll, Write }
 import random { Rng }
 import ./model { Typeface }
 
@@ -72,6 +72,38 @@ pub fn large_typeface(edit rng: Rng) -> Typeface {
   }
 
   face
+}
+
+// The same typeface with up to three strokes. Its glyphs, its joins and the space each get some of
+// the forms that they could have, in no order.
+pub fn with_any_forms(edit rng: Rng, face: Typeface) -> Typeface {
+  var strokes: List<Text> = ["low", "high", "loop"], forms = List<Form>()
+  rng.shuffle(edit strokes)
+  strokes.truncate(rng.between(1, 3))
+
+  var shapes = face.glyphs.map(glyph => "{glyph.letter}") + face.joins.map(join => join.letters)
+  shapes.push_unique(" ")
+  sides = [none] + strokes.map(stroke => some(stroke))
+  for letters in shapes {
+    for left in sides {
+      if left is not none and rng.chance(0.3) { continue }
+      for right in sides {
+        if (if right is none { left is not none } else { rng.chance(0.6) }) {
+          bitmap = any_bitmap(edit rng, face.cell, letters.char_count())
+          forms.push(Form { letters, left, right, bitmap })
+        }
+      }
+    }
+  }
+
+  rng.shuffle(edit forms)
+  Typeface { ..face, strokes, forms }
+}
+
+// A small typeface with forms or without them.
+pub fn any_script(edit rng: Rng, is_cursive: Bool) -> Typeface {
+  face = any_typeface(edit rng)
+  if is_cursive { with_any_forms(edit rng, face) } else { face }
 }
 
 fn any_letter(edit rng: Rng, face: Typeface) -> Char {

@@ -1,36 +1,51 @@
 import ligatron { Cell, Font, Glyph, Join }
 import random
 import ./model { Typeface }
-import ./samples { any_typeface, large_typeface }
+import ./samples { any_script, large_typeface, with_any_forms }
 
 // Draws a typeface with `across` bitmaps side by side.
 fn sheet_of(face: Typeface, across: Int) -> Text {
   glyphs = face.glyphs.map(glyph => Join { letters: "{glyph.letter}", bitmap: glyph.bitmap })
   shapes = glyphs + face.joins
   var sheet = "cell {face.cell.width} {face.cell.height}\n"
+  if not face.strokes.is_empty() { sheet.add("strokes {face.strokes.join(" ")}\n") }
+  for run in face.forms.chunks_by(form => (form.left, form.right)) {
+    heading = "form {run[0].left else "-"} {run[0].right else "-"}"
+    forms = run.map(form => Join { letters: form.letters, bitmap: form.bitmap })
+    sheet.add(blocks_of(heading, forms, across))
+  }
+
+  sheet + blocks_of("draw", shapes, across)
+}
+
+fn blocks_of(heading: Str, shapes: [Join], across: Int) -> Text {
+  var text = ""
   for block in shapes.chunks(across) {
-    sheet.add("\ndraw " + block.map(shape => shape.letters.replace(" ", "␣")).join(" ") + "\n")
-    for y in 0..face.cell.height {
-      sheet.add(block.map(shape => shape.bitmap[y]).join(" ") + "\n")
+    text.add("\n{heading} " + block.map(shape => shape.letters.replace(" ", "␣")).join(" ") + "\n")
+    for y in 0..block[0].bitmap.size {
+      text.add(block.map(shape => shape.bitmap[y]).join(" ") + "\n")
     }
   }
 
-  sheet
+  text
 }
 
 fn reads_back(face: Typeface, across: Int) -> Bool {
-  ligatron.parse_font(sheet_of(face, across)) == Font.new(face.cell, face.glyphs, face.joins)
+  ligatron.parse_font(sheet_of(face, across))
+    == Font.new(face.cell, face.glyphs, face.joins, face.strokes, face.forms)
 }
 
 test "a small typeface that's drawn on a sheet reads back the same" (seed: u32) {
   var rng = random.new(seed)
-  face = any_typeface(edit rng)
+  face = any_script(edit rng, each(false, true))
   expect reads_back(face, rng.between(1, 12))
 }
 
 test "so does one of a real size, in narrow blocks or in one" {
   var rng = random.new(1)
-  expect reads_back(large_typeface(edit rng), each(1, 13, 500))
+  var face = large_typeface(edit rng)
+  if each(false, true) { face = with_any_forms(edit rng, face) }
+  expect reads_back(face, each(1, 13, 500))
 }
 
 test "so do the largest cell, and a long name with several spaces" {

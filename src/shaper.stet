@@ -134,7 +134,10 @@ inline fn Shaper.settle(edit self, forms: Forms, edit cells: [Tile]) {
   shape = @longest else Match { first_tile: cells[@settled], size: 1 }
   end = @settled + shape.size
   var left: Stroke? = none
-  if @last is some(last)
+
+  // The first test only saves time, for a font with no forms.
+  if not forms.tiles.is_empty()
+      and @last is some(last)
       and @cursor != last.from
       and @cursor != @settled
       and forms.connect(last.shape, last.left, shape.first_tile) is some(connection) {

@@ -1,6 +1,6 @@
 // Times the console on pages full of joins, which scroll while one row is rewritten in each frame.
 
-import ligatron { Cell, Display, Font, Glyph, Join, Place, Screen, Scroll }
+import ligatron { Cell, Display, Font, Form, Glyph, Join, Place, Screen, Scroll }
 import random { Rng }
 
 const alphabet = "abcdefghijklmnopqrstuvwxyz"
@@ -15,7 +15,26 @@ fn any_bitmap(edit rng: Rng, cell: Cell, cells: Int) -> List<Text> {
   List.filled_by(cell.height, _ => any_text(edit rng, cells * cell.width, "#."))
 }
 
-fn any_font(edit rng: Rng, cell: Cell) -> Font {
+// Every letter gets every form that two strokes allow.
+fn any_forms(edit rng: Rng, cell: Cell) -> List<Form> {
+  sides: List<Text?> = [none, "low", "high"]
+  var forms = List<Form>()
+  for letter in alphabet.chars {
+    for pair in 1..9 {
+      bitmap = any_bitmap(edit rng, cell, 1)
+      forms.push(Form {
+        letters: "{letter}",
+        left: sides[pair / 3],
+        right: sides[pair % 3],
+        bitmap,
+      })
+    }
+  }
+
+  forms
+}
+
+fn any_font(edit rng: Rng, cell: Cell, is_cursive: Bool) -> Font {
   glyphs =
     alphabet.char_list().map(letter => Glyph { letter, bitmap: any_bitmap(edit rng, cell, 1) })
   var names = Set<Text>()
@@ -25,13 +44,20 @@ fn any_font(edit rng: Rng, cell: Cell) -> Font {
   }
 
   joins = names.map(letters => Join { letters, bitmap: any_bitmap(edit rng, cell, letters.size) })
-  Font.new(cell, glyphs, joins)
+  if not is_cursive { return Font.new(cell, glyphs, joins) }
+  Font.new(cell, glyphs, joins, ["low", "high"], any_forms(edit rng, cell))
 }
 
-fn measure(columns: ligatron.Extent, rows: ligatron.Extent, cell: Cell, frames: Size) {
+fn measure(
+  columns: ligatron.Extent,
+  rows: ligatron.Extent,
+  cell: Cell,
+  frames: Size,
+  is_cursive: Bool = false,
+) {
   var rng = random.new(1)
   screen = Screen { columns, rows, extra_columns: 1, extra_rows: 1, line_gap: columns / 4 }
-  var display = Display.new(any_font(edit rng, cell), screen)
+  var display = Display.new(any_font(edit rng, cell, is_cursive), screen)
   page = List.filled_by(rows + 1, _ => any_text(edit rng, columns + 1, alphabet))
   for row, text in page { display.write(0, :text(Place { row, column: 0 }, text)) }
   while display.pending_writes() > 0 {
@@ -49,6 +75,7 @@ fn measure(columns: ligatron.Extent, rows: ligatron.Extent, cell: Cell, frames: 
 
   each_frame = (Clock.monotonic() - start) / frames
   size = "{columns} x {rows} cells of {cell.width} x {cell.height} dots"
+    + if is_cursive { ", cursive" } else { "" }
   Console.print("{size}: {each_frame} a frame, {late_rows} late rows, checksum {checksum}")
 }
 
@@ -57,4 +84,5 @@ fn main() {
   measure(80, 25, Cell { width: 9, height: 16 }, 10_000)
   measure(320, 90, Cell { width: 12, height: 24 }, 500)
   measure(120, 33, Cell { width: 32, height: 64 }, 500)
+  measure(80, 25, Cell { width: 8, height: 16 }, 10_000, is_cursive: true)
 }

@@ -1,7 +1,7 @@
 // Each size that README.md allows, at its largest, and counts that pass 16 bits. They're tried one
 // at a time, since memory takes 4 bytes a cell.
 
-import ligatron { Cell, Display, Font, Glyph, Join, LateRow, Place, Screen, Scroll }
+import ligatron { Cell, Display, Font, Form, Glyph, Join, LateRow, Place, Screen, Scroll }
 
 const most = 0xffff
 
@@ -117,6 +117,49 @@ test "100,000 letters may each have a join of their own" {
     text = shown.map(join => join.letters).join("")
     display.write(display.now, :text(Place { row: 0, column: 0 }, text))
     expect display.next_frame().bitmap() == [shown.map(join => join.bitmap[0]).join("")]
+  }
+}
+
+test "one stroke runs through the longest row" {
+  sheet = """
+    cell 3 1
+    strokes low
+    draw a
+    .#.
+    form - low a
+    .##
+    form low low a
+    ###
+    form low - a
+    ##.
+    """
+
+  screen = Screen { columns: most, rows: 1, extra_columns: most, blank_lines: 8 }
+  var display = Display.new(ligatron.parse_font(sheet), screen)
+  display.write(0, :text(Place { row: 0, column: 0 }, "a".repeat(2 * most)))
+  expect display.next_frame().bitmap() == ["." + "#".repeat(3 * most - 1)]
+  display.write(display.now, :scroll(Scroll { right: 3 * most }))
+  expect display.next_frame().bitmap() == ["#".repeat(3 * most - 1) + "."]
+}
+
+// A table of letters by strokes wouldn't fit in memory, and trying each stroke would take minutes.
+test "100,000 letters may each have a stroke of their own" {
+  set_time_limit(120s)
+  var glyphs = List<Glyph>(), strokes = List<Text>(), forms = List<Form>()
+  for n in 0..100_000 {
+    letter = Char.of(u32(0x2_0000 + n)) else panic("these are all letters")
+    glyphs.push(Glyph { letter, bitmap: [".".repeat(18)] })
+    strokes.push("{n}")
+    forms.push(Form { letters: "{letter}", right: "{n}", bitmap: [spelled(2 * n, 18)] })
+    forms.push(Form { letters: "{letter}", left: "{n}", bitmap: [spelled(2 * n + 1, 18)] })
+  }
+
+  font = Font.new(Cell { width: 18, height: 1 }, glyphs, [], strokes, forms)
+  var display = Display.new(font, Screen { columns: 2_000, rows: 1 })
+  for shown in forms.chunks(2_000) {
+    text = shown.map(form => form.letters).join("")
+    display.write(display.now, :text(Place { row: 0, column: 0 }, text))
+    expect display.next_frame().bitmap() == [shown.map(form => form.bitmap[0]).join("")]
   }
 }
 

@@ -1,5 +1,6 @@
 // Shows some Spanish in the typeface of pampa.txt. The cursor walks through a join, the page
-// scrolls, and then a burst of writes makes a row late.
+// scrolls, and then a burst of writes makes a row late. A last scene has some words in the cursive
+// typeface of escolar.txt.
 //
 // It prints a frame of each scene. Given a folder, it also saves every frame there as a PBM file.
 
@@ -7,6 +8,7 @@ import io
 import ligatron { Display, Frame, Place, Screen, Scroll }
 
 const typeface: Str = embed "pampa.txt"
+const cursive_typeface: Str = embed "escolar.txt"
 
 const page: List<Text> = [
   "¡che, qué flor!",
@@ -15,6 +17,10 @@ const page: List<Text> = [
   "¿ya está listo?",
   "lluvia -> fin",
   "acto <-> efecto",
+]
+
+const cursive_page: List<Text> = [
+  "la casa", "sol o luna", "lluvia suave", "cosas nuevas", "un sueño",
 ]
 
 // The frames at which the scenes begin.
@@ -45,6 +51,13 @@ fn write_script(edit display: Display) {
 
   // Writing the whole page takes the cycles in which the third row would have been fetched.
   write_page(edit display, display.line_start(burst_scene, height - 1))
+}
+
+// A display keeps its font, so this scene has one of its own.
+fn cursive_frame() -> Frame {
+  var display = Display.new(ligatron.parse_font(cursive_typeface), Screen { columns: 12, rows: 5 })
+  for row, text in cursive_page { display.write(0, :text(Place { row, column: 0 }, text)) }
+  display.next_frame()
 }
 
 table caption(frame: Int) -> Str? {
@@ -92,4 +105,9 @@ fn main() {
     for late in frame.late_rows { Console.print("{late}") }
     if folder is some(path) { io.save("{path}/{number.zero_pad(2)}.pbm", frame.pbm()) }
   }
+
+  cursive = cursive_frame()
+  Console.print("cursive: low and high strokes connect the letters")
+  print_picture(cursive)
+  if folder is some(path) { io.save("{path}/cursive.pbm", cursive.pbm()) }
 }

@@ -3,6 +3,8 @@
 // Every bitmap is cut into tiles of one cell each, so the rest of the console never needs to know
 // whether a cell shows a letter or a part of a join.
 
+part proofs/font
+
 import ./dots { fit_cells, is_inked }
 import ./forms { FormKey, Forms, Stroke }
 
@@ -95,6 +97,18 @@ pub type Font {
     tile < @slices[0].size and every other: Char { other == letter or @tiles.get(other) != tile }
   }
 
+  // Nor does a join have the tile of a letter or of another join, so none gets another's forms.
+  claim every letters, tile in @join_tiles {
+    tile < @slices[0].size
+      and (every letter: Char { @tiles.get(letter) != tile })
+      and every other: Text { other == letters or @join_tiles.get(other) != tile }
+  }
+
+  // No two strokes have the same place in the list.
+  claim every name, stroke in @strokes {
+    stroke < @strokes.size and every other: Text { other == name or @strokes.get(other) != stroke }
+  }
+
 // The space is blank, unless it's one of the glyphs. The strokes are in order of preference, and
 // the order of the joins and of the forms doesn't matter.
 pub fn Font.new(
@@ -104,7 +118,17 @@ pub fn Font.new(
   strokes: [Text] = [],
   forms: [Form] = [],
 ) -> Font fails FontError {
-  claim succeeds == (are_good_glyphs(cell, glyphs) and are_good_joins(cell, glyphs, joins))
+  claim succeeds
+    == (are_good_glyphs(cell, glyphs)
+      and are_good_joins(cell, glyphs, joins)
+      and are_good_strokes(strokes)
+      and are_good_forms(cell, forms)
+      and have_endings(forms)
+      and every form in forms {
+        is_shape(glyphs, joins, form.letters)
+          and is_listed(strokes, form.left)
+          and is_listed(strokes, form.right)
+      })
 
   // The font has each glyph and just these joins, dot for dot.
   claim if succeeds {
@@ -114,6 +138,9 @@ pub fn Font.new(
   claim if succeeds {
     result.rules.size == joins.size and result.has_drawn_joins(joins)
   }
+
+  // It has just these forms, dot for dot, and each stroke has its place in the list.
+  claim if succeeds { result.has_just_forms(forms) and result.has_strokes(strokes) }
 
   // Fresh memory shows as spaces, which are dark unless the font draws them.
   claim if succeeds {
@@ -138,6 +165,7 @@ pub fn Font.new(
     }
 
     invariant has_letter(glyphs, ' ') or font.is_dark(space)
+    invariant font.join_tiles.is_empty() and font.strokes.is_empty() and font.forms.tiles.is_empty()
     invariant font.cell == cell and are_good_glyphs(cell, in_order[..done])
     invariant every letter: Char {
       font.has_glyph(letter)
@@ -151,6 +179,7 @@ pub fn Font.new(
     invariant font.cell == cell and every glyph in glyphs { font.has_drawn_glyph(glyph) }
     invariant font.rules.size == done and font.has_drawn_joins(joins[..done])
     invariant are_good_joins(cell, glyphs, joins[..done])
+    invariant font.strokes.is_empty() and font.forms.tiles.is_empty()
 
     invariant every letters: Text {
       font.join_tiles.has(letters) == any earlier in joins[..done] { earlier.letters == letters }
@@ -161,6 +190,15 @@ pub fn Font.new(
   }
 
   font.add_strokes(strokes)
+  prove every form in forms {
+    (font.shape_named(form.letters) is not none) == is_shape(glyphs, joins, form.letters)
+  }
+
+  prove every form in forms {
+    font.lists(form.left) == is_listed(strokes, form.left)
+      and font.lists(form.right) == is_listed(strokes, form.right)
+  }
+
   font.add_forms(forms)
   font
 }
@@ -170,7 +208,8 @@ pub fn Font.has_glyph(self, letter: Char) -> Bool { @tiles.has(letter) }
 internal fn Font.tile_of(self, letter: Char) -> Tile? { @tiles.get(letter) }
 
 fn Font.add_glyph(edit self, glyph: Glyph) fails FontError {
-  claim @keeps_all_of(old self) and @rules == old @rules
+  claim @keeps_all_of(old self)
+    and identical(self, Font { ..old self, tiles: @tiles, slices: @slices })
   claim succeeds == (not (old self).has_glyph(glyph.letter) and is_bitmap(glyph.bitmap, @cell, 1))
   claim if succeeds {
     @has_drawn_glyph(glyph)
@@ -190,7 +229,17 @@ fn Font.add_glyph(edit self, glyph: Glyph) fails FontError {
 fn Font.add_join(edit self, join: Join) fails FontError {
   spec name = join.letters.chars.remaining()
 
-  claim @keeps_all_of(old self) and identical(@tiles, old @tiles)
+  claim @keeps_all_of(old self) and identical(self, Font {
+    ..old self,
+    rules: @rules,
+    join_tiles: @join_tiles,
+    slices: @slices,
+  })
+
+  claim every other: Text {
+    other == join.letters or @join_tiles.get(other) == (old @join_tiles).get(other)
+  }
+
   claim succeeds
     == (name.size >= 2
       and is_bitmap(join.bitmap, @cell, name.size)
@@ -213,7 +262,14 @@ fn Font.add_join(edit self, join: Join) fails FontError {
 }
 
 fn Font.add_strokes(edit self, strokes: [Text]) fails FontError {
+  proved require @strokes.is_empty()
+  claim identical(self, Font { ..old self, strokes: @strokes })
+  claim succeeds == are_good_strokes(strokes)
+  claim if succeeds { @has_strokes(strokes) }
+
   for place, name in strokes {
+    invariant are_good_strokes(strokes[..place]) and @has_strokes(strokes[..place])
+
     if name == "-" { fail :stroke_named_dash }
     if @strokes.has(name) { fail :stroke_listed_twice(name) }
     @strokes[name] = u32(place)
@@ -221,10 +277,44 @@ fn Font.add_strokes(edit self, strokes: [Text]) fails FontError {
 }
 
 fn Font.add_forms(edit self, forms: [Form]) fails FontError {
-  for form in forms { @add_form(form) }
+  proved require @forms.tiles.is_empty()
+  claim @keeps_all_of(old self)
+    and identical(self, Font { ..old self, forms: @forms, slices: @slices })
+  claim succeeds
+    == (are_good_forms(@cell, forms)
+      and have_endings(forms)
+      and every form in forms { (old self).key_named(form) is not none })
+  claim if succeeds { @has_just_forms(forms) }
+
+  for done, form in forms {
+    invariant @keeps_all_of(old self)
+      and identical(self, Font { ..old self, forms: @forms, slices: @slices })
+    invariant are_good_forms(@cell, forms[..done]) and @has_just_forms(forms[..done])
+
+    prove every other in forms {
+      if @key_named(form) is some(key) {
+        (@key_named(other) == key) == other.is_of(form.letters, form.left, form.right)
+      }
+    } by {
+      keys_differ(self, form, other)
+    }
+
+    @add_form(form)
+  }
 
   // The form that ends a word may be drawn after those that go on.
-  for form in forms {
+  for done, form in forms {
+    invariant every earlier in forms[..done] { has_ending(forms, earlier) }
+
+    spec ending = Form { ..form, right: none }
+    prove every other in forms {
+      if @key_named(ending) is some(key) {
+        (@key_named(other) == key) == other.is_of(form.letters, form.left, none)
+      }
+    } by {
+      keys_differ(self, ending, other)
+    }
+
     if form.left is some(left) and not @forms.tiles.has(FormKey { ..@key_of(form), right: none }) {
       fail :form_lacks_ending(form.letters, left)
     }
@@ -232,6 +322,20 @@ fn Font.add_forms(edit self, forms: [Form]) fails FontError {
 }
 
 fn Font.add_form(edit self, form: Form) fails FontError {
+  claim @keeps_all_of(old self)
+    and identical(self, Font { ..old self, forms: @forms, slices: @slices })
+  claim succeeds
+    == (is_good_form(@cell, form)
+      and (old self).key_named(form) is some(key)
+      and not (old @forms).tiles.has(key))
+  claim if succeeds {
+    @has_drawn_form(form) and @forms.tiles.size == old @forms.tiles.size + 1
+  }
+
+  claim every other: FormKey {
+    (old self).key_named(form) == other or @forms.tiles.get(other) == (old @forms).tiles.get(other)
+  }
+
   if form.left is none and form.right is none { fail :form_lacks_stroke(form.letters) }
   key = @key_of(form)
   if @forms.tiles.has(key) { fail :form_drawn_twice(form.letters, form.left, form.right) }
@@ -240,6 +344,8 @@ fn Font.add_form(edit self, form: Form) fails FontError {
 }
 
 fn Font.key_of(self, form: Form) -> FormKey fails FontError {
+  claim if succeeds { @key_named(form) == result } else { @key_named(form) is none }
+
   FormKey {
     shape: @shape_of(form.letters) else fail :form_lacks_shape(form.letters),
     left: @stroke_of(form.letters, form.left),
@@ -249,6 +355,8 @@ fn Font.key_of(self, form: Form) -> FormKey fails FontError {
 
 // The first tile of the glyph or join that has these letters.
 fn Font.shape_of(self, letters: Str) -> Tile? {
+  claim result == @shape_named(letters)
+
   if letters.char_list() is [letter] { @tiles.get(letter) } else { @join_tiles.get(letters) }
 }
 
@@ -260,7 +368,7 @@ fn Font.stroke_of(self, letters: Str, side: Text?) -> Stroke? fails FontError {
 
 // Cuts a bitmap into a tile for each letter, and returns the first.
 fn Font.add_tiles(edit self, letters: Str, bitmap: [Text]) -> Tile fails FontError {
-  claim @keeps_all_of(old self) and @rules == old @rules and identical(@tiles, old @tiles)
+  claim @keeps_all_of(old self) and identical(self, Font { ..old self, slices: @slices })
   claim succeeds == is_bitmap(bitmap, @cell, letters.char_count())
   claim if succeeds {
     result == (old @slices)[0].size
@@ -349,6 +457,50 @@ spec fn are_good_joins(cell: Cell, glyphs: [Glyph], joins: [Join]) -> Bool {
   }
 }
 
+// Whether none is listed twice, or named -.
+spec fn are_good_strokes(strokes: [Text]) -> Bool {
+  every at, name in strokes {
+    name != "-" and every other in 0..at { strokes[other] != name }
+  }
+}
+
+spec fn is_listed(strokes: [Text], side: Text?) -> Bool {
+  if side is some(name) { strokes.has(name) }
+}
+
+// Whether these are the letters of the space, a glyph or a join.
+spec fn is_shape(glyphs: [Glyph], joins: [Join], letters: Text) -> Bool {
+  (letters.chars.remaining() is [letter] and (letter == ' ' or has_letter(glyphs, letter)))
+    or any join in joins { join.letters == letters }
+}
+
+spec fn Form.is_of(self, letters: Text, left: Text?, right: Text?) -> Bool {
+  @letters == letters and @left == left and @right == right
+}
+
+// Whether it has a stroke, and fills the cells of its letters.
+spec fn is_good_form(cell: Cell, form: Form) -> Bool {
+  (form.left is not none or form.right is not none)
+    and is_bitmap(form.bitmap, cell, form.letters.chars.remaining().size)
+}
+
+// Whether each is good by itself, and none is drawn twice.
+spec fn are_good_forms(cell: Cell, forms: [Form]) -> Bool {
+  every at, form in forms {
+    is_good_form(cell, form)
+      and every other in 0..at { not forms[other].is_of(form.letters, form.left, form.right) }
+  }
+}
+
+// Whether a word can end on this form's shape, after the stroke that enters it.
+spec fn has_ending(forms: [Form], form: Form) -> Bool {
+  form.left is none or any other in forms { other.is_of(form.letters, form.left, none) }
+}
+
+spec fn have_endings(forms: [Form]) -> Bool {
+  every form in forms { has_ending(forms, form) }
+}
+
 // Whether one line of the tiles from `first` on has these dots.
 spec fn has_line(slices: [u32], first: Int, width: CellWidth, dots: [u8]) -> Bool {
   every x, dot in dots {
@@ -382,10 +534,51 @@ spec fn Font.has_drawn_glyph(self, glyph: Glyph) -> Bool {
 spec fn Font.is_join(self, rule: Rule, join: Join) -> Bool {
   @are_tiles_of(rule.letters, join.letters.chars.remaining())
     and @draws(rule.first_tile, rule.letters.size, join.bitmap)
+    and @join_tiles.get(join.letters) == rule.first_tile
 }
 
 spec fn Font.has_drawn_joins(self, joins: [Join]) -> Bool {
   every at, join in joins { @rules.get(at) is some(rule) and @is_join(rule, join) }
+}
+
+spec fn Font.has_strokes(self, strokes: [Text]) -> Bool {
+  @strokes.size == strokes.size
+    and (every place, name in strokes { @strokes.get(name) is some(stroke) and stroke == place })
+    and every name, _ in @strokes { strokes.has(name) }
+}
+
+spec fn Font.lists(self, side: Text?) -> Bool {
+  if side is some(name) { @strokes.has(name) }
+}
+
+spec fn Font.stroke_named(self, side: Text?) -> Stroke? { @strokes.get(try side) }
+
+spec fn Font.shape_named(self, letters: Str) -> Tile? {
+  if letters.chars.remaining() is [letter] { @tiles.get(letter) } else { @join_tiles.get(letters) }
+}
+
+// Where a form belongs in the table, if the font has its shape and its strokes.
+spec fn Font.key_named(self, form: Form) -> FormKey? {
+  if not (@lists(form.left) and @lists(form.right)) { return none }
+  FormKey {
+    shape: try @shape_named(form.letters),
+    left: @stroke_named(form.left),
+    right: @stroke_named(form.right),
+  }
+}
+
+spec fn Font.has_drawn_form(self, form: Form) -> Bool {
+  @key_named(form) is some(key)
+    and @forms.tiles.get(key) is some(tile)
+    and @draws(tile, form.letters.chars.remaining().size, form.bitmap)
+}
+
+spec fn Font.has_just_forms(self, forms: [Form]) -> Bool {
+  @forms.tiles.size == forms.size
+    and (every form in forms { @has_drawn_form(form) })
+    and every key, _ in @forms.tiles {
+      any form in forms { @key_named(form) == key }
+    }
 }
 
 // Whether every letter and tile of an earlier font is still the same in this one.

@@ -22,10 +22,33 @@ pub type Forms {
   // Each shape's endings. Only their strokes can enter it, however many the font lists.
   endings: Map<Tile, List<Ending>> = Map(),
 }
+  // The endings are just those among the forms.
+  claim every key, first_tile in @tiles {
+    if key.left is some(stroke) and key.right is none {
+      @endings.get(key.shape) is some(endings) and endings.has(Ending { stroke, first_tile })
+    }
+  }
 
-pub fn Forms.new() -> Forms { Forms {} }
+  claim every shape, endings in @endings {
+    every ending in endings {
+      @tiles.get(FormKey { shape, left: ending.stroke }) == ending.first_tile
+    }
+  }
+
+  claim @endings.size <= @tiles.size
+    and @endings.values().sum(endings => endings.size) <= @tiles.size
+
+pub fn Forms.new() -> Forms {
+  claim result.tiles.is_empty()
+
+  Forms {}
+}
 
 pub fn Forms.add(edit self, key: FormKey, first_tile: Tile) {
+  proved require not @tiles.has(key)
+  claim @tiles.get(key) == first_tile and @tiles.size == old @tiles.size + 1
+  claim every other: FormKey { other == key or @tiles.get(other) == (old @tiles).get(other) }
+
   @tiles[key] = first_tile
   if key.left is some(stroke) and key.right is none {
     @endings.get_or_insert(key.shape, []).push(Ending { stroke, first_tile })

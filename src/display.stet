@@ -11,6 +11,7 @@ import ./pipeline { Pipeline, Progress }
 import ./screen { Cycle, Screen }
 import ./shapes { Lettering }
 import ./shifter { Shifter }
+import ./strokes
 import ./words { Word, all_stored, are_in_time_order, is_fresh, is_valid, words_of }
 import ./writer { Memory, Scroll, Write, WriteError, Writer }
 
@@ -56,6 +57,7 @@ pub type Display {
   claim @pipeline.is_sound() and @shifter.cell_width == @font.cell.width
   claim @shifter.line_width == @screen.columns * @font.cell.width
   claim @pipeline.rules == @font.rules
+    and identical(@pipeline.forms, @font.forms)
     and @pipeline.row_length() == @screen.columns + @screen.extra_columns
   claim @writer.has_begun_by(@now)
   claim @allows(@memory.scroll)

@@ -3,6 +3,7 @@
 
 import ./font { CellWidth, Font }
 import ./shapes { Lettering }
+import ./strokes { shown_tile }
 
 // Whether a line of a tile is lit, x dots from its left.
 pub spec fn is_inked(slice: u32, width: Int, x: Int) -> Bool { has_bit(slice, width - 1 - x) }
@@ -28,8 +29,11 @@ pub spec fn row_dot(slices: [u32], cells: [u32], cursor: Int?, width: CellWidth,
 internal spec fn shaped_dot(font: Font, row: Lettering, y: Int, x: Int) -> Bool {
   column = x / font.cell.width
   slices = font.slices.get(y) else []
-  is_inked(slices.get(row.tile_at(column)) else 0, font.cell.width, x % font.cell.width)
-    != (row.cursor == column)
+  is_inked(
+    slices.get(shown_tile(row, font.forms, column)) else 0,
+    font.cell.width,
+    x % font.cell.width,
+  ) != (row.cursor == column)
 }
 
 // Whether a packed line has `width` dots of line y of a row, from `left` on, and nothing else.

@@ -2,6 +2,7 @@
 // shaper has its own copy of this table, so reading it takes no memory cycle.
 
 import ./font { Tile }
+import ./strokes { first_fit, fits }
 
 // A stroke's place in the font's list, so the lower of two is preferred.
 pub type Stroke = u32
@@ -58,13 +59,37 @@ pub fn Forms.add(edit self, key: FormKey, first_tile: Tile) {
 // The first listed stroke that fits between two shapes, of which the left one was entered by
 // `given`.
 pub fn Forms.connect(self, left: Tile, given: Stroke?, right: Tile) -> Connection? {
+  claim result?.stroke == first_fit(self, left, given, right)
+  claim if result is some(connection) { @has_both(connection, left, given, right) }
+
+  endings = try @endings.get(right)
   var best: Connection? = none
-  for ending in try @endings.get(right) {
+  for done, ending in endings {
+    invariant if best is some(found) { @has_both(found, left, given, right) }
+    invariant every earlier in endings[..done] {
+      if fits(self, left, given, right, earlier.stroke) {
+        best is some(found) and found.stroke <= earlier.stroke
+      }
+    }
+
     if best is some(found) and found.stroke < ending.stroke { continue }
     if @tiles.get(FormKey { shape: left, left: given, right: ending.stroke }) is some(left_tile) {
       best = Connection { stroke: ending.stroke, left_tile, right_tile: ending.first_tile }
     }
   }
 
+  prove if best is some(found) { fits(self, left, given, right, found.stroke) }
   best
+}
+
+// Whether a connection has the tiles of the two forms that share its stroke.
+spec fn Forms.has_both(
+  self,
+  connection: Connection,
+  left: Tile,
+  given: Stroke?,
+  right: Tile,
+) -> Bool {
+  @tiles.get(FormKey { shape: left, left: given, right: connection.stroke }) == connection.left_tile
+    and @tiles.get(FormKey { shape: right, left: connection.stroke }) == connection.right_tile
 }

@@ -13,6 +13,7 @@ import ./font { Font, Rule, Tile, space }
 import ./forms { Forms }
 import ./shaper { Shaper, finished_row_is_right }
 import ./shapes { Lettering }
+import ./strokes { is_shown_as }
 import ./writer { Memory, Place }
 
 internal data RowBuffer { cells: List<Tile>, cursor: Size? = none }
@@ -54,6 +55,7 @@ internal type Pipeline {
 
 internal fn Pipeline.new(font: Font, row_length: Size) -> Pipeline {
   claim result.is_sound() and result.rules == font.rules and result.row_length() == row_length
+  claim identical(result.forms, font.forms)
 
   buffer = RowBuffer { cells: List.filled(row_length, space) }
   Pipeline {
@@ -67,6 +69,7 @@ internal fn Pipeline.new(font: Font, row_length: Size) -> Pipeline {
 
 internal fn Pipeline.start_frame(edit self, top: Int, cursor: Place?, screen_rows: Size) {
   claim @is_sound() and @rules == old @rules and @row_length() == (old self).row_length()
+  claim identical(@forms, old @forms)
   claim @top == top and @cursor == cursor and @fetches == [] and @reached == 0 and @open <= 2
 
   @top = proof_only(top)
@@ -168,13 +171,13 @@ fn Pipeline.fill(edit self, letters: [Tile], cycles: Size, has_memory: Bool) -> 
   // A local copy stays in registers.
   var shaper = @shaper
   for cycle in 0..cycles {
-    invariant shaper.is_shaping(@automaton, @rules, known, buffer.cells)
+    invariant shaper.is_shaping(@automaton, @rules, @forms, known, buffer.cells)
       and shaper.cursor == @shaper.cursor
 
     if shaper.is_waiting(after) { break }
     shaper.step(@automaton, @forms, edit buffer.cells, min(before + cycle, after))
     if shaper.settled == length {
-      proof finished_row_is_right(shaper, @automaton, @rules, known, buffer.cells)
+      proof finished_row_is_right(shaper, @automaton, @rules, @forms, known, buffer.cells)
       return cycle + 1
     }
   }
@@ -255,8 +258,10 @@ internal spec fn Pipeline.holds(self, screen_row: Int) -> Bool {
   fetch = @fetches.get(screen_row) else return false
   buffer = @buffers[screen_row % 2]
   buffer.cursor == cursor_in(@cursor, fetch.row)
-    and Lettering { rules: @rules, letters: fetch.letters, cursor: buffer.cursor }.is_shaped_as(
-      buffer.cells
+    and is_shown_as(
+      Lettering { rules: @rules, letters: fetch.letters, cursor: buffer.cursor },
+      @forms,
+      buffer.cells,
     )
 }
 
@@ -268,13 +273,14 @@ spec fn Pipeline.is_filling(self) -> Bool {
     and @shaper.cursor == buffer.cursor
     and @shaper.row_length == buffer.cells.size
     and fetch.letters.size == @fetched <= buffer.cells.size
-    and @shaper.is_shaping(@automaton, @rules, fetch.letters, buffer.cells)
+    and @shaper.is_shaping(@automaton, @rules, @forms, fetch.letters, buffer.cells)
 }
 
 // Whether this is later in the same frame. Rows that were done with stay as they were read, and
 // links that had ended stay so.
 internal spec fn Pipeline.goes_on_from(self, before: Pipeline) -> Bool {
   @rules == before.rules
+    and identical(@forms, before.forms)
     and @row_length() == before.row_length()
     and @top == before.top
     and @cursor == before.cursor

@@ -11,8 +11,9 @@ part proofs/shaper
 
 import ./automaton { Automaton, State, start }
 import ./font { Rule, Tile }
-import ./forms { Forms, Stroke }
+import ./forms { FormKey, Forms, Stroke }
 import ./shapes { Lettering }
+import ./strokes { first_fit, first_tile_of, is_shown_as, shown_tile, stroke_into }
 
 data Match { first_tile: Tile, size: Size }
 
@@ -42,11 +43,19 @@ pub type Shaper {
   claim if @longest is some(join) { 1 <= join.size <= @probe - @settled }
   claim if @cursor is some(column) { not (@settled <= column < @probe) }
 
+  // The last shape only has the cursor's cell if that's all of it.
+  claim if @last is some(last) {
+    last.from < @settled
+      and if @cursor is some(column) and last.from <= column < @settled {
+        @settled == last.from + 1
+      }
+  }
+
 pub fn Shaper.new(row_length: Size, cursor: Size?) -> Shaper {
   claim result.row_length == row_length and result.cursor == cursor and result.settled == 0
   claim every automaton: Automaton, cells: List<Tile> { result.has_read(automaton, cells) }
-  claim every automaton: Automaton, rules: List<Rule>, cells: List<Tile> {
-    if cells.size == row_length { result.is_shaping(automaton, rules, [], cells) }
+  claim every automaton: Automaton, rules: List<Rule>, forms: Forms, cells: List<Tile> {
+    if cells.size == row_length { result.is_shaping(automaton, rules, forms, [], cells) }
   }
 
   Shaper { row_length, cursor }
@@ -65,10 +74,13 @@ pub inline fn Shaper.step(
 ) {
   require cells.size == @row_length, @settled < @row_length
 
-  // Only the cells that it settles change, and never the one under the cursor.
+  // Only the cells that it settles and those of the shape before them change, and never the one
+  // under the cursor.
   claim old @settled <= @settled and @row_length == old @row_length and @cursor == old @cursor
   claim every column in 0..cells.size {
-    if @cursor == column or not (old @settled <= column < @settled) {
+    if @cursor == column
+        or @settled == old @settled
+        or not ((old self).last_start() <= column < @settled) {
       cells[column] == (old cells)[column]
     }
   }
@@ -79,7 +91,17 @@ pub inline fn Shaper.step(
   }
 
   // Unless it has to wait, it gets on.
-  claim (old self).is_waiting(fetched) or @settled > old @settled or @probe > old @probe
+  claim (old self).is_waiting(fetched)
+    or @settled > old @settled
+    or @probe > old @probe
+    or (@is_connecting and not old @is_connecting)
+
+  // What it settles gets the first stroke that fits, and both shapes get their forms.
+  claim if @settled == old @settled {
+    @last == old @last
+  } else {
+    @has_drawn(old self, forms, old cells, cells)
+  }
 
   // It never gets ahead of the fetch unit.
   claim @probe <= max(old @probe, fetched)
@@ -89,7 +111,8 @@ pub inline fn Shaper.step(
   claim every letters: List<Tile> {
     if (old self).has_read(automaton, letters) and (old self).sees(letters, old cells, fetched) {
       @has_read(automaton, letters)
-        and (@settled == old @settled or (old self).is_longest(automaton, letters, cells, @settled))
+        and (@settled == old @settled
+          or (old self).is_longest(automaton, letters, @last?.shape, @settled))
     }
   }
 
@@ -97,11 +120,11 @@ pub inline fn Shaper.step(
   claim every rules: List<Rule>, known: List<Tile> {
     if automaton.has_joins(rules)
         and fetched <= known.size
-        and (old self).is_shaping(automaton, rules, known, old cells) {
-      @is_shaping(automaton, rules, known, cells)
+        and (old self).is_shaping(automaton, rules, forms, known, old cells) {
+      @is_shaping(automaton, rules, forms, known, cells)
     }
   } by {
-    step_keeps_shaping(old self, self, automaton, rules, known, old cells, cells, fetched)
+    step_keeps_shaping(old self, self, automaton, rules, forms, known, old cells, cells, fetched)
   }
 
   if @is_waiting(fetched) { return }
@@ -169,6 +192,7 @@ pub spec fn Shaper.is_shaping(
   self,
   automaton: Automaton,
   rules: [Rule],
+  forms: Forms,
   known: [Tile],
   cells: [Tile],
 ) -> Bool {
@@ -179,16 +203,55 @@ pub spec fn Shaper.is_shaping(
     and every letters: List<Tile> {
       if letters.size == @row_length and known.is_prefix_of(letters) {
         @has_read(automaton, letters)
-          and @has_settled(Lettering { rules, letters, cursor: @cursor }, cells)
+          and @has_settled(Lettering { rules, letters, cursor: @cursor }, forms, cells)
       }
     }
 }
 
-// Whether the settled cells have the row's tiles, and its next shape starts right after them.
-spec fn Shaper.has_settled(self, row: Lettering, cells: [Tile]) -> Bool {
+spec fn Shaper.last_start(self) -> Int { @last?.from else @settled }
+
+// Whether the row's next shape starts right after the settled cells, and those have the row's
+// tiles, except that the last shape has no stroke on its right yet.
+spec fn Shaper.has_settled(self, row: Lettering, forms: Forms, cells: [Tile]) -> Bool {
+  last = @last else return @settled == 0
   row.shape_start(@settled) == @settled
     and @settled <= cells.size
-    and every column in 0..@settled { cells[column] == row.tile_at(column) }
+    and last.from == row.shape_start(@settled - 1)
+    and last.shape == row.shape_at(last.from)
+    and last.left == stroke_into(row, forms, last.from)
+    and (every column in 0..last.from { cells[column] == shown_tile(row, forms, column) })
+    and last.is_drawn(forms, none, cells, @settled)
+}
+
+// Whether a shape's cells, up to `end`, have its form with this stroke on its right.
+spec fn Settled.is_drawn(self, forms: Forms, right: Stroke?, cells: [Tile], end: Int) -> Bool {
+  first_tile = first_tile_of(forms, FormKey { shape: @shape, left: @left, right })
+  end <= cells.size and every column in @from..end { cells[column] == first_tile + column - @from }
+}
+
+// Whether one more shape has been drawn since `before`, and is connected if a stroke fits.
+spec fn Shaper.has_drawn(
+  self,
+  before: Shaper,
+  forms: Forms,
+  old_cells: [Tile],
+  cells: [Tile],
+) -> Bool {
+  last = @last else return false
+  has_stroke = match before.last {
+    some(earlier) if @cursor != earlier.from and @cursor != last.from =>
+      last.left == first_fit(forms, earlier.shape, earlier.left, last.shape)
+    else => last.left is none
+  }
+
+  has_stroke
+    and last.from == before.settled
+    and last.is_drawn(forms, none, cells, @settled)
+    and if last.left is none {
+      every column in 0..last.from { cells.get(column) == old_cells.get(column) }
+    } else {
+      before.last is some(earlier) and earlier.is_drawn(forms, last.left, cells, last.from)
+    }
 }
 
 // Whether the cells that it may look at have these letters.
@@ -208,23 +271,21 @@ spec fn Shaper.has_read(self, automaton: Automaton, cells: [Tile]) -> Bool {
     and every end in matched + 1..=@probe { automaton.join_of(cells, @settled, end) is none }
 }
 
-// Whether the tiles from settled up to `end` are a whole join, or else one plain letter, and every
+// Whether the shape from settled up to `end` is a whole join, or else one plain letter, and every
 // longer join that starts there would cover the cursor.
 spec fn Shaper.is_longest(
   self,
   automaton: Automaton,
   letters: [Tile],
-  tiles: [Tile],
+  shape: Tile?,
   end: Int,
 ) -> Bool {
-  is_drawn = match automaton.join_of(letters, @settled, end) {
-    some(first_tile) if @cursor != @settled => every at in @settled..end {
-      tiles.get(at) is some(tile) and tile == first_tile + at - @settled
-    }
-    else => end == @settled + 1 and tiles.get(@settled) == letters.get(@settled)
+  is_whole = match automaton.join_of(letters, @settled, end) {
+    some(first_tile) if @cursor != @settled => shape == first_tile
+    else => end == @settled + 1 and shape == letters.get(@settled)
   }
 
-  is_drawn and every further in end + 1..=letters.size {
+  is_whole and every further in end + 1..=letters.size {
     automaton.join_of(letters, @settled, further) is none
       or (@cursor is some(column) and @settled <= column < further)
   }

@@ -48,18 +48,18 @@ pub spec fn Lettering.shape_start(self, column: Int) -> Int {
   if column < @shape_end(earlier) { earlier } else { column }
 }
 
-// The tile that a cell shows.
+// The first tile of the join or letter that starts at `from`, which stands for that shape.
+pub spec fn Lettering.shape_at(self, from: Int) -> Tile {
+  @join_in(from, @shape_end(from)) else @letters.get(from) else 0
+}
+
+// The tile that a cell has in its shape's plain form.
 pub spec fn Lettering.tile_at(self, column: Int) -> Int {
   from = @shape_start(column)
   match @join_in(from, @shape_end(from)) {
     some(first_tile) => first_tile + column - from
     none => @letters.get(column) else 0
   }
-}
-
-// Whether these are the tiles of the whole row.
-pub spec fn Lettering.is_shaped_as(self, tiles: [Tile]) -> Bool {
-  tiles.size == @letters.size and every column, tile in tiles { tile == @tile_at(column) }
 }
 
 // The definitions above could be wrong too. These say what a designer would never want of them.

@@ -27,7 +27,9 @@ proof fn tiles_make_window(
   left: Int,
   y: Int,
 ) {
-  require row.is_shaped_as(cells), 0 <= y < font.slices.size, line.size == width.ceil_div(8)
+  require strokes.is_shown_as(row, font.forms, cells),
+    0 <= y < font.slices.size,
+    line.size == width.ceil_div(8)
   require 0 <= left, left + width <= cells.size * font.cell.width
   require every x in 0..8 * line.size {
     is_lit(line, x)

@@ -5,29 +5,65 @@ part of shaper
 // The longest join in the table is the row's next shape.
 proof fn longest_is_next_shape(
   before: Shaper,
-  after: Shaper,
   automaton: Automaton,
   rules: List<Rule>,
   letters: List<Tile>,
+  shape: Tile?,
+  end: Int,
+) {
+  spec row = Lettering { rules, letters, cursor: before.cursor }
+  spec from = before.settled
+
+  require automaton.has_joins(rules), from < end <= letters.size <= 1 << 48
+  require before.is_longest(automaton, letters, shape, end)
+  require if before.cursor is some(column) and from <= column < end { end == from + 1 }
+
+  claim row.shape_end(from) == end and shape == row.shape_at(from)
+
+  prove every to in end + 1..=letters.size { row.join_in(from, to) is none }
+  prove end == from + 1 or row.join_in(from, end) is not none
+}
+
+// Drawing the row's next shape gives the one before it its final form.
+proof fn drawing_settles(
+  before: Shaper,
+  after: Shaper,
+  row: Lettering,
+  forms: Forms,
   old_cells: [Tile],
   cells: [Tile],
 ) {
-  spec row = Lettering { rules, letters, cursor: before.cursor }
-
-  require automaton.has_joins(rules), before.has_settled(row, old_cells)
-  require before.settled < after.settled <= letters.size, letters.size == cells.size <= 1 << 48
-  require before.is_longest(automaton, letters, cells, after.settled)
-  require every column in 0..before.settled { cells[column] == old_cells[column] }
-  require if before.cursor is some(column) and before.settled <= column < after.settled {
-    after.settled == before.settled + 1
-  }
-
-  claim after.has_settled(row, cells)
-
   spec from = before.settled
-  prove every to in after.settled + 1..=letters.size { row.join_in(from, to) is none }
-  prove after.settled == from + 1 or row.join_in(from, after.settled) is not none
+
+  require row.cursor == before.cursor,
+    after.cursor == before.cursor,
+    before.has_settled(row, forms, old_cells)
+  require from < after.settled <= row.letters.size, row.letters.size == cells.size == old_cells.size
+  require row.shape_end(from) == after.settled, after.last?.shape == row.shape_at(from)
+  require after.has_drawn(before, forms, old_cells, cells)
+  require every column in 0..before.last_start() { cells[column] == old_cells[column] }
+
+  claim after.has_settled(row, forms, cells)
+
   shapes.shapes_abut(row, from)
+  prove after.last?.left == stroke_into(row, forms, from)
+  if before.last is some(earlier) {
+    prove row.shape_end(earlier.from) == from
+    last_shape_is_shown(row, forms, earlier, cells, from)
+  }
+}
+
+// A shape that's drawn with the stroke into the next one is as the row shows it.
+proof fn last_shape_is_shown(row: Lettering, forms: Forms, last: Settled, cells: [Tile], end: Int) {
+  require end > 0, row.shape_start(end) == end, last.from == row.shape_start(end - 1)
+  require last.shape == row.shape_at(last.from), last.left == stroke_into(row, forms, last.from)
+  require last.is_drawn(forms, stroke_into(row, forms, end), cells, end)
+  claim every column in last.from..end { cells[column] == shown_tile(row, forms, column) }
+
+  prove row.shape_start(last.from) == last.from
+
+  shapes.shapes_abut(row, last.from)
+  prove row.shape_end(last.from) == end
 }
 
 // This requires what Shaper.step claims of one cycle.
@@ -36,12 +72,13 @@ proof fn step_keeps_shaping(
   after: Shaper,
   automaton: Automaton,
   rules: List<Rule>,
+  forms: Forms,
   known: [Tile],
   old_cells: [Tile],
   cells: [Tile],
   fetched: Int,
 ) {
-  require automaton.has_joins(rules), before.is_shaping(automaton, rules, known, old_cells)
+  require automaton.has_joins(rules), before.is_shaping(automaton, rules, forms, known, old_cells)
   require fetched <= known.size,
     after.probe <= max(before.probe, fetched),
     cells.size == old_cells.size
@@ -49,7 +86,15 @@ proof fn step_keeps_shaping(
     after.row_length == before.row_length,
     after.cursor == before.cursor
   require every column in 0..cells.size {
-    if not (before.settled <= column < after.settled) { cells[column] == old_cells[column] }
+    if after.settled == before.settled or not (before.last_start() <= column < after.settled) {
+      cells[column] == old_cells[column]
+    }
+  }
+
+  require if after.settled == before.settled {
+    after.last == before.last
+  } else {
+    after.has_drawn(before, forms, old_cells, cells)
   }
 
   require if before.cursor is some(column) and before.settled <= column < after.settled {
@@ -60,32 +105,48 @@ proof fn step_keeps_shaping(
     if before.has_read(automaton, letters) and before.sees(letters, old_cells, fetched) {
       after.has_read(automaton, letters)
         and (after.settled == before.settled
-          or before.is_longest(automaton, letters, cells, after.settled))
+          or before.is_longest(automaton, letters, after.last?.shape, after.settled))
     }
   }
 
-  claim after.is_shaping(automaton, rules, known, cells)
+  claim after.is_shaping(automaton, rules, forms, known, cells)
 
   prove every letters: List<Tile> {
     if letters.size == after.row_length and known.is_prefix_of(letters) {
       after.has_read(automaton, letters)
-        and after.has_settled(Lettering { rules, letters, cursor: after.cursor }, cells)
+        and after.has_settled(Lettering { rules, letters, cursor: after.cursor }, forms, cells)
     }
   } by {
     if after.settled > before.settled {
-      longest_is_next_shape(before, after, automaton, rules, letters, old_cells, cells)
+      longest_is_next_shape(before, automaton, rules, letters, after.last?.shape, after.settled)
+      drawing_settles(
+        before,
+        after,
+        Lettering { rules, letters, cursor: after.cursor },
+        forms,
+        old_cells,
+        cells,
+      )
     }
   }
 }
 
-// Once every cell is settled, the row has the shapes that the font's joins call for.
+// Once every cell is settled, the row has the shapes and forms that the font calls for.
 pub proof fn finished_row_is_right(
   shaper: Shaper,
   automaton: Automaton,
   rules: [Rule],
+  forms: Forms,
   letters: [Tile],
   cells: [Tile],
 ) {
-  require shaper.is_shaping(automaton, rules, letters, cells), shaper.settled == shaper.row_length
-  claim Lettering { rules, letters, cursor: shaper.cursor }.is_shaped_as(cells)
+  spec row = Lettering { rules, letters, cursor: shaper.cursor }
+
+  require shaper.is_shaping(automaton, rules, forms, letters, cells),
+    shaper.settled == shaper.row_length
+
+  claim is_shown_as(row, forms, cells)
+
+  prove shaper.has_settled(row, forms, cells)
+  if shaper.last is some(last) { last_shape_is_shown(row, forms, last, cells, shaper.settled) }
 }

@@ -65,7 +65,6 @@ pub fn Forms.connect(self, left: Tile, given: Stroke?, right: Tile) -> Connectio
   endings = try @endings.get(right)
   var best: Connection? = none
   for done, ending in endings {
-    invariant if best is some(found) { @has_both(found, left, given, right) }
     invariant every earlier in endings[..done] {
       if fits(self, left, given, right, earlier.stroke) {
         best is some(found) and found.stroke <= earlier.stroke

@@ -126,7 +126,6 @@ pub proof fn no_stroke_dangles(row: Lettering, forms: Forms, from: Int) {
 
   shapes_abut(row, from)
   forms_move_nothing(row, forms, from)
-  if next < row.letters.size { forms_move_nothing(row, forms, next) }
 }
 
 // The cursor's cell shows its own letter, with no strokes.

@@ -9,7 +9,4 @@ proof fn keys_differ(font: Font, form: Form, other: Form) {
   }
 
   utf8_back(form.letters, other.letters)
-  prove if form.letters.chars.remaining() == other.letters.chars.remaining() {
-    form.letters == other.letters
-  }
 }

@@ -20,7 +20,6 @@ proof fn longest_is_next_shape(
 
   claim row.shape_end(from) == end and shape == row.shape_at(from)
 
-  prove every to in end + 1..=letters.size { row.join_in(from, to) is none }
   prove end == from + 1 or row.join_in(from, end) is not none
 }
 
@@ -46,11 +45,7 @@ proof fn drawing_settles(
   claim after.has_settled(row, forms, cells)
 
   shapes.shapes_abut(row, from)
-  prove after.last?.left == stroke_into(row, forms, from)
-  if before.last is some(earlier) {
-    prove row.shape_end(earlier.from) == from
-    last_shape_is_shown(row, forms, earlier, cells, from)
-  }
+  if before.last is some(earlier) { last_shape_is_shown(row, forms, earlier, cells, from) }
 }
 
 // A shape that's drawn with the stroke into the next one is as the row shows it.
@@ -63,7 +58,6 @@ proof fn last_shape_is_shown(row: Lettering, forms: Forms, last: Settled, cells:
   prove row.shape_start(last.from) == last.from
 
   shapes.shapes_abut(row, last.from)
-  prove row.shape_end(last.from) == end
 }
 
 // This requires what Shaper.step claims of one cycle.
@@ -147,6 +141,5 @@ pub proof fn finished_row_is_right(
 
   claim is_shown_as(row, forms, cells)
 
-  prove shaper.has_settled(row, forms, cells)
   if shaper.last is some(last) { last_shape_is_shown(row, forms, last, cells, shaper.settled) }
 }

@@ -2,7 +2,8 @@
 
 An invented text console for trying out a monospace typeface. It chooses joined letter shapes as the
 beam passes, and scrolls by single dots, with two row buffers and no stored picture. Give it bitmap
-glyphs, joins and timed writes, and it gives you frames and a report of the rows that were late.
+glyphs, joins, any cursive forms and timed writes, and it gives you frames and a report of the rows
+that were late.
 
 Add it to a program with `stet add PATH/TO/THIS/FOLDER type/ligatron`.
 
@@ -38,16 +39,53 @@ fn main() {
 
 The second frame has moved two dots to the left, and the cursor has split its second `fi`.
 
-demo/ has a longer program and a typeface for Spanish, pampa.txt. Build it with
-`stet build demo/main.stet -o tmp/demo`. `tmp/demo` prints four scenes, and `tmp/demo tmp/frames`
-also saves every frame as a PBM picture.
+demo/ has a longer program and two typefaces for Spanish, pampa.txt and the cursive escolar.txt.
+Build it with `stet build demo/main.stet -o tmp/demo`. `tmp/demo` prints five scenes, and
+`tmp/demo tmp/frames` also saves every frame as a PBM picture.
+
+## Cursive scripts
+
+A font may list **strokes**, in order of preference. Any glyph or join may then have **forms**, which
+are other bitmaps of the same size, with a stroke on the left, the right or both.
+
+```
+cell 3 2
+strokes low high
+
+draw a   o
+     ... .#.
+     .#. ...
+
+form - low a
+           ...
+           .##
+
+form low - a   o
+           ... .#.
+           ##. #..
+```
+
+The `strokes` line comes next after `cell`. `form LEFT RIGHT names…` starts a block like `draw`, with
+`-` for no stroke, and the blocks come in any order. A program gives `Font.new` the strokes' names
+and a list such as `[Form { letters: "a", right: "low", bitmap }]`.
+
+1. A row is divided into joins and single letters, its *shapes*, just as it is without forms.
+2. From the left, two neighboring shapes get the first listed stroke that fits, whatever follows. It
+   fits if the left shape has a form with that stroke on its right and, on its left, just what it
+   was given, and the right shape has a form with that stroke on its left and none on its right. If
+   none fits, the word breaks there.
+3. Each shape is drawn in the form with exactly its two sides' strokes.
+
+No stroke enters or leaves the cursor's cell, or passes either end of a row. The screen's edge isn't
+a row's end, and the space is a letter like any other. A word can end anywhere, so a form with two
+strokes is refused unless its shape also has the form with just the left one.
 
 ## Using it
 
 | Call | What it does |
 |-|-|
-| `parse_font(sheet)` | Reads a sheet like the one above. It can have any number of `draw` blocks, and `␣` in a name is a space. |
-| `Font.new(cell, glyphs, joins)` | Makes a font from bitmaps that a program has. |
+| `parse_font(sheet)` | Reads a sheet like those above. It can have any number of blocks, and `␣` in a name is a space. |
+| `Font.new(cell, glyphs, joins, strokes, forms)` | Makes a font from bitmaps that a program has. The last two may be left out. |
 | `Display.new(font, screen)` | Switches on a console. Its rows are full of spaces and linked in order. |
 | `write(cycle, write)` | Queues a write, or fails and changes nothing. |
 | `frame_start(frame)`, `line_start(frame, y)` | Give the cycle in which the beam gets there. |
@@ -86,12 +124,14 @@ Time is counted in memory cycles. A frame is `blank_lines` lines and then the pi
   late.
 - The **shaper** follows it, and needs no memory cycles. For each shape it takes a cycle for every
   letter that could still be part of a join, and one more. So a font with long near misses is slower.
+  A shape that gets a stroke on its left takes another cycle after those, and only then is shaped.
 
 A row that isn't fetched and shaped when the beam reaches it is blank for that frame, and is
 reported. The rows below it stay in their places.
 
 bench/main.stet times it. With 500 joins, a frame of 80 × 25 cells of 8 × 16 dots takes about 0.1 ms,
-and one of 3840 × 2160 dots takes about 2 ms.
+and one of 3840 × 2160 dots takes about 2 ms. With forms for every letter, the first takes about
+twice as long.
 
 ## What's proved, and what's tested
 
@@ -100,6 +140,10 @@ These are proved for every font, screen and series of writes.
 - **The font.** `Font.new` accepts it exactly when nothing is drawn twice, each bitmap fills its
   cells with `#` and `.`, and each join has two or more letters, all with glyphs. It then has each
   of your glyphs and exactly your joins, dot for dot, and no two letters are confused.
+- **Its strokes and forms.** With those, it's accepted exactly when the rest is, no stroke is listed
+  twice or named `-`, and each form has a stroke, has only listed ones, belongs to a glyph, a join or
+  the space, fills its cells with `#` and `.`, is drawn once, and comes with the form that has just
+  its left stroke. It then has exactly your forms, dot for dot, and your strokes in your order.
 - **The start.** Fresh memory is full of spaces and linked in order, with no cursor and no scroll. A
   space is dark unless the font draws it.
 - **The picture.** A frame has one line for each line of the screen. Each is a window on its shaped
@@ -110,6 +154,10 @@ These are proved for every font, screen and series of writes.
 - **The shapes.** From the left of a row, each shape is the longest join that matches without
   covering the cursor, or else one plain letter. A join is whole, in exactly its letters' cells and
   within its row. The cursor's cell shows its own letter.
+- **The strokes.** Each shape is drawn whole, in the form that the rules above choose, which the font
+  has. A shape has a stroke on its right exactly when the next one in its row has it on its left.
+  None passes a row's end or touches the cursor. Forms move no letter and change no join, and the
+  scroll has no part in choosing them. With no forms, every shape is plain.
 - **The rows.** Each is the one that the link above it led to, with the letters that memory had as
   they were fetched. No buffer changes while the beam is drawing from it. The scroll and the cursor
   are those of one moment in the frame.
@@ -117,26 +165,29 @@ These are proved for every font, screen and series of writes.
   and the screen has a free cycle. One that's refused changes nothing. The others land whole, in
   order of time and then of queuing, and never early. None is lost, nothing else changes the memory,
   and a frame that starts with a write due lands at least one letter, link, cursor or scroll.
-- **The size.** The shaper's table has at most one step for each letter of each join.
+- **The size.** The shaper's table has at most one step for each letter of each join. The
+  table of forms has one entry for each form, and its index has no more than that.
 
 The claims are at the top of `Font.new`, `Automaton.new`, `Display.new`, `Display.write`,
 `Display.scan`, `Display.run_pipeline` and `Pipeline.run`, and below the type `Display`. Their terms
-are defined there and in src/shapes.stet, dots.stet, fetches.stet and words.stet. What they record,
-such as a frame's lines, is never compiled.
+are defined there and in src/shapes.stet, strokes.stet, dots.stet, fetches.stet and words.stet. The
+lemmas at the end of the first two say what follows for a row. What the claims record, such as a
+frame's lines, is never compiled.
 
 The proofs stop at the lines that the shifter makes, and don't say when things happen. So these are
 only tested:
 
-- **Timing:** which rows are late, and their reports' `row`, `fetched` and `shaped`; in which cycle a
-  write lands; and at which moment the scroll and the cursor are read. A console that reported every
-  row as late would pass the proofs.
+- **Timing:** which rows are late, and their reports' `row`, `fetched` and `shaped`; the cycle that a
+  stroke takes; in which cycle a write lands; and at which moment the scroll and the cursor are read.
+  A console that reported every row as late would pass the proofs.
 - **The way in:** reading a sheet, and which error a refusal gives.
 - **The way out:** passing each line to `scan`'s closure, collecting them in a `Frame`, its `is_lit`,
   `bitmap` and `pbm`, and the count of pending writes.
 
-Random sessions, both small and at the size of a real typeface on 80 × 25, are compared with a plain
-console (tests/model.tests), for every dot and every late row. tests/rules.tests checks the rules on
-whole frames, and tests/limits.tests tries each size at its limit, though not all at once.
+Random sessions, with and without forms, both small and at the size of a real typeface on 80 × 25,
+are compared with a plain console (tests/model.tests), for every dot and every late row.
+tests/cursive.tests has words worked by hand, tests/rules.tests checks the rules on whole frames,
+and tests/limits.tests tries each size at its limit, though not all at once.
 
 The claims are about calls that return, and `next_frame` is proved not to loop forever. Those of
 `scan` are proved with the closure that `next_frame` gives it, and yours can't reach the display. It

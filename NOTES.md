@@ -11,6 +11,9 @@
 - **What does a late row look like?** It's blank for that frame, cursor included.
 - **May the space have forms if the font doesn't draw it?** Yes, since every font has a space, as it
   does for joins. Unwritten cells count as spaces, so a stroke can run on through them.
+- **Must a program that matches every case of `FontError` or `SheetError` still compile?** It needs
+  arms for the new refusals, or an `else`. The only way around that was to report them under old
+  cases, whose messages would mislead.
 
 ## Rules that must always hold
 1. Where several of my joins match at a letter, I see the longest.

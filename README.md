@@ -142,8 +142,9 @@ These are proved for every font, screen and series of writes.
   of your glyphs and exactly your joins, dot for dot, and no two letters are confused.
 - **Its strokes and forms.** With those, it's accepted exactly when the rest is, no stroke is listed
   twice or named `-`, and each form has a stroke, has only listed ones, belongs to a glyph, a join or
-  the space, fills its cells with `#` and `.`, is drawn once, and comes with the form that has just
-  its left stroke. It then has exactly your forms, dot for dot, and your strokes in your order.
+  the space, fills its cells with `#` and `.`, is drawn once and, if it has two strokes, comes with
+  the form that has just the left one. It then has exactly your forms, dot for dot, and your strokes
+  in your order.
 - **The start.** Fresh memory is full of spaces and linked in order, with no cursor and no scroll. A
   space is dark unless the font draws it.
 - **The picture.** A frame has one line for each line of the screen. Each is a window on its shaped
@@ -169,10 +170,10 @@ These are proved for every font, screen and series of writes.
   table of forms has one entry for each form, and its index has no more than that.
 
 The claims are at the top of `Font.new`, `Automaton.new`, `Display.new`, `Display.write`,
-`Display.scan`, `Display.run_pipeline` and `Pipeline.run`, and below the type `Display`. Their terms
-are defined there and in src/shapes.stet, strokes.stet, dots.stet, fetches.stet and words.stet. The
-lemmas at the end of the first two say what follows for a row. What the claims record, such as a
-frame's lines, is never compiled.
+`Display.scan`, `Display.run_pipeline` and `Pipeline.run`, and below the types `Display` and `Forms`.
+Their terms are defined there and in src/shapes.stet, strokes.stet, dots.stet, fetches.stet and
+words.stet. The lemmas at the end of the first two say what follows for a row. What the claims
+record, such as a frame's lines, is never compiled.
 
 The proofs stop at the lines that the shifter makes, and don't say when things happen. So these are
 only tested:

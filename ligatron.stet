@@ -32,6 +32,7 @@ pub type Cycle = screen.Cycle
 pub type Write = writer.Write
 pub type Place = writer.Place
 pub type Scroll = writer.Scroll
+pub type Span = writer.Span
 pub type WriteError = writer.WriteError
 
 // What it puts out.

@@ -178,6 +178,8 @@ test "each mistake has its own message" {
     == "can't scroll 2 dots down and 7 dots right"
   expect "{WriteError.no_free_cycles}"
     == "no write can land on a screen with no line gap and no blank lines"
+  expect "{WriteError.span_too_short(Span { row: 1, column: 2, cells: 0 })}"
+    == "a span needs at least one cell, not 0"
 }
 
 test "a screen with no free cycle refuses writes, since they could never land" {

@@ -3,7 +3,7 @@
 
 import ./font { Font, Tile, space }
 import ./screen { Screen }
-import ./writer { Memory, Place, Row, Scroll, Write }
+import ./writer { Memory, Place, Row, Scroll, Span, Write }
 
 // Unlike a spec type's, these numbers are known to fit in memory.
 pub data Link { row: Int, next: Int? }
@@ -13,6 +13,7 @@ pub spec type Store =
   | link(Link)
   | cursor(Place?)
   | scroll(Scroll)
+  | plain_span(Span?)
 
 pub spec data Word { due: Int, store: Store }
 
@@ -33,6 +34,9 @@ pub spec fn is_valid(write: Write, screen: Screen, font: Font) -> Bool {
     :scroll(scroll) => 0 <= scroll.top < rows
       and 0 <= scroll.down < font.cell.height
       and 0 <= scroll.right <= screen.extra_columns * font.cell.width
+    :plain_span(none) => true
+    :plain_span(some(span)) =>
+      0 <= span.row < rows and 0 <= span.column < span.column + span.cells <= columns
   }
 }
 
@@ -52,13 +56,15 @@ pub spec fn words_of(due: Int, write: Write, font: Font) -> List<Word> {
     :link(row, next) => [Word { due, store: :link(Link { row, next }) }]
     :cursor(place) => [Word { due, store: :cursor(place) }]
     :scroll(scroll) => [Word { due, store: :scroll(scroll) }]
+    :plain_span(span) => [Word { due, store: :plain_span(span) }]
   }
 }
 
-// Whether its rows are full of spaces and linked in order, with no cursor and no scroll.
+// Whether its rows are full of spaces and linked in order, with no cursor, span or scroll.
 internal spec fn is_fresh(memory: Memory, screen: Screen) -> Bool {
   memory.rows.size == screen.rows + screen.extra_rows
     and memory.cursor is none
+    and memory.span is none
     and memory.scroll == Scroll { top: 0, down: 0, right: 0 }
     and every at, row in memory.rows {
       row.letters.size == screen.columns + screen.extra_columns
@@ -86,6 +92,7 @@ internal spec fn stored(memory: Memory, store: Store) -> Memory {
     }
     :cursor(cursor) => Memory { ..memory, cursor }
     :scroll(scroll) => Memory { ..memory, scroll }
+    :plain_span(span) => Memory { ..memory, span }
   }
 }
 

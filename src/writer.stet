@@ -13,12 +13,16 @@ pub data Place { row: Int, column: Int }
 // and its left. down is less than a cell's height. To scroll further, make the next row the top.
 pub data Scroll { top: Int = 0, down: Int = 0, right: Int = 0 }
 
+// Some neighboring cells in a row of memory, from `column` on.
+pub data Span { row: Int, column: Int, cells: Int }
+
 // A text takes a cycle for each letter, and the others take one.
 pub type Write =
   | text(Place, Text)
   | link(Int, Int?)  // A row, and the row that's shown below it. Below none, the screen is blank.
   | cursor(Place?)
   | scroll(Scroll)
+  | plain_span(Span?)  // The cells that are drawn with no join and no stroke.
 
 pub type WriteError =
   | in_the_past(Int)
@@ -27,6 +31,7 @@ pub type WriteError =
   | no_glyph(Char)
   | scroll_out_of_range(Scroll)
   | no_free_cycles
+  | span_too_short(Span)
 
 WriteError is Shown {
   fn text(self) -> Text {
@@ -37,12 +42,19 @@ WriteError is Shown {
       :no_glyph(letter) => "the font has no glyph for '{letter}'"
       :scroll_out_of_range(to) => "can't scroll {to.down} dots down and {to.right} dots right"
       :no_free_cycles => "no write can land on a screen with no line gap and no blank lines"
+      :span_too_short(span) => "a span needs at least one cell, not {span.cells}"
     }
   }
 }
 
 internal data Row { next: Int?, letters: List<Tile> }
-internal data Memory { rows: List<Row>, cursor: Place? = none, scroll: Scroll = Scroll {} }
+
+internal data Memory {
+  rows: List<Row>,
+  cursor: Place? = none,
+  scroll: Scroll = Scroll {},
+  span: Span? = none,
+}
 
 // The rows start out full of spaces, and linked in order.
 internal fn Memory.new(screen: Screen) -> Memory {
@@ -56,7 +68,12 @@ internal fn Memory.new(screen: Screen) -> Memory {
 }
 
 // A write that has been checked, with its text turned into tiles.
-type Change = letters(Place, List<Tile>) | link(Int, Int?) | cursor(Place?) | scroll(Scroll)
+type Change =
+  | letters(Place, List<Tile>)
+  | link(Int, Int?)
+  | cursor(Place?)
+  | scroll(Scroll)
+  | plain_span(Span?)
 
 // order keeps writes for the same cycle in the order that they were given.
 data Job { due: Cycle, order: Int, change: Change }
@@ -157,6 +174,7 @@ internal fn Writer.step(edit self, edit memory: Memory, now: Cycle) -> Bool {
     :link(row, next) => memory.rows[row].next = next
     :cursor(place) => memory.cursor = place
     :scroll(scroll) => memory.scroll = scroll
+    :plain_span(span) => memory.span = span
   }
 
   @progress = 0
@@ -203,6 +221,14 @@ fn checked(write: Write, screen: Screen, font: Font) -> Change fails WriteError 
 
       :scroll(scroll)
     }
+    :plain_span(plain) => {
+      if plain is some(span) {
+        if span.cells < 1 { fail :span_too_short(span) }
+        check_cells(Place { row: span.row, column: span.column }, span.cells, screen)
+      }
+
+      :plain_span(plain)
+    }
   }
 }
 
@@ -210,7 +236,9 @@ fn check_row(row: Int, screen: Screen) fails WriteError {
   if not (0 <= row < screen.memory_rows()) { fail :no_such_row(row) }
 }
 
-fn check_cells(first: Place, count: Size, screen: Screen) fails WriteError {
+fn check_cells(first: Place, count: Int, screen: Screen) fails WriteError {
+  require count >= 0
+
   check_row(first.row, screen)
   if not (0 <= first.column <= screen.row_length() - count) { fail :outside_row(first) }
 }
@@ -243,6 +271,7 @@ spec fn Change.words(self, due: Int) -> List<Word> {
     :link(row, next) => [Word { due, store: :link(Link { row, next }) }]
     :cursor(place) => [Word { due, store: :cursor(place) }]
     :scroll(scroll) => [Word { due, store: :scroll(scroll) }]
+    :plain_span(span) => [Word { due, store: :plain_span(span) }]
   }
 }
 

@@ -41,6 +41,42 @@ test "links, the cursor and the scroll take one cycle each, and an empty text ta
   expect memory.cursor == at(2, 3) and memory.scroll == scroll
 }
 
+test "setting, replacing or clearing the span takes one cycle, and changes nothing else" {
+  var writer = Writer {}, memory = Memory.new(small)
+  spans: List<Span?> = [
+    Span { row: 2, column: 0, cells: 4 },
+    Span { row: 0, column: 3, cells: 1 },
+    none,
+  ]
+  for span in spans { writer.queue(0, :plain_span(span)) }
+  for now, span in spans {
+    expect writer.step(edit memory, now) and memory == Memory { ..Memory.new(small), span }
+  }
+
+  expect writer.pending() == 0
+}
+
+test "a span is refused unless it has cells, all in one row of memory" {
+  var writer = Writer {}
+  (least, most) = (Int.min_value(), Int.max_value())
+  for row in [least, -1, 3, most] {
+    span = Span { row, column: 0, cells: 1 }
+    expect writer.queue(0, :plain_span(span)) fails :no_such_row(named) and named == row
+  }
+
+  for cells in [least, -1, 0] {
+    span = Span { row: 0, column: 1, cells }
+    expect writer.queue(0, :plain_span(span)) fails :span_too_short(named) and named == span
+  }
+
+  for (column, cells) in [(-1, 2), (0, 5), (3, 2), (4, 1), (0, most), (most, most), (least, most)] {
+    span = Span { row: 0, column, cells }
+    expect writer.queue(0, :plain_span(span)) fails :outside_row(place) and place == at(0, column)
+  }
+
+  expect writer.pending() == 0
+}
+
 test "a write that can't land is refused whole" {
   var writer = Writer {}
   expect writer.queue(6, :cursor(none), now: 7) fails :in_the_past(6)

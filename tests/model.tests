@@ -2,7 +2,7 @@
 // comparing letters, looks up each dot by itself and runs every cycle. It calls none of the
 // package.
 
-import ligatron { Cell, Form, Glyph, Join, LateRow, Place, Screen, Scroll, Write }
+import ligatron { Cell, Form, Glyph, Join, LateRow, Place, Screen, Scroll, Span, Write }
 
 pub data Typeface {
   cell: Cell,
@@ -127,6 +127,7 @@ pub type Model {
   links: List<Int?>,
   cursor: Place? = none,
   scroll: Scroll = Scroll {},
+  span: Span? = none,
   frame: Int = 0,
   now: Int = 0,
 }
@@ -159,6 +160,7 @@ fn Model.land_word(edit self) {
     :link(row, next) => @links[row] = next
     :cursor(place) => @cursor = place
     :scroll(scroll) => @scroll = scroll
+    :plain_span(span) => @span = span
   }
 }
 

@@ -171,8 +171,8 @@ pub fn Display.scan(edit self, beam: fn(Size, [u8])) -> List<LateRow> {
 
   picture_start = @line_start(@frame_number, 0)
 
-  // The scroll and the cursor are latched once a frame, so the picture can't tear. That waits for
-  // the writer's first pause, so that what's written at a frame's start shows in that frame.
+  // The scroll, the cursor and the span are latched once a frame, so the picture can't tear. That
+  // waits for the writer's first pause, so what's written at a frame's start shows in that frame.
   while @now < picture_start and @writer.next_due() is some(due) and due <= @now {
     decreases picture_start - @now
     invariant @keeps_writes_of(old self)
@@ -184,7 +184,7 @@ pub fn Display.scan(edit self, beam: fn(Size, [u8])) -> List<LateRow> {
   scroll = @memory.scroll
   cell_height = @font.cell.height
   screen_rows = (@height() + scroll.down).ceil_div(cell_height)
-  @pipeline.start_frame(scroll.top, @memory.cursor, screen_rows)
+  @pipeline.start_frame(scroll.top, @memory.cursor, @memory.span, screen_rows)
   (@latched, @lines) = (@landed, proof_only([]))
   @run_free_cycles(picture_start - @now)
 

@@ -14,7 +14,7 @@ import ./forms { Forms }
 import ./shaper { Shaper, finished_row_is_right }
 import ./shapes { Lettering }
 import ./strokes { is_shown_as }
-import ./writer { Memory, Place }
+import ./writer { Memory, Place, Span }
 
 internal data RowBuffer { cells: List<Tile>, cursor: Size? = none }
 
@@ -31,6 +31,7 @@ internal type Pipeline {
   pub readonly forms: Forms,
   buffers: [RowBuffer; 2],
   pub readonly cursor: Place? = none,
+  pub readonly span: Span? = none,
 
   // The beam has come to the screen rows before `reached`. Those before `open` have a buffer.
   screen_rows: Size = 0,
@@ -62,12 +63,18 @@ internal fn Pipeline.new(font: Font, row_length: Size) -> Pipeline {
     automaton: Automaton.new(font),
     forms: font.forms,
     buffers: [buffer, buffer],
-    shaper: Shaper.new(row_length, none),
+    shaper: Shaper.new(row_length, none, none),
     rules: proof_only(font.rules),
   }
 }
 
-internal fn Pipeline.start_frame(edit self, top: Int, cursor: Place?, screen_rows: Size) {
+internal fn Pipeline.start_frame(
+  edit self,
+  top: Int,
+  cursor: Place?,
+  span: Span?,
+  screen_rows: Size,
+) {
   claim @is_sound() and @rules == old @rules and @row_length() == (old self).row_length()
   claim identical(@forms, old @forms)
   claim @top == top and @cursor == cursor and @fetches == [] and @reached == 0 and @open <= 2
@@ -75,6 +82,7 @@ internal fn Pipeline.start_frame(edit self, top: Int, cursor: Place?, screen_row
   @top = proof_only(top)
   @fetches = proof_only([])
   @cursor = cursor
+  @span = span
   @screen_rows = screen_rows
   @reached = 0
   @open = min(2, screen_rows)
@@ -134,7 +142,8 @@ fn Pipeline.read_link(edit self, memory: Memory, row: Int) {
     @link = :leads_to(next)
     edit buffer = @buffers[@screen_row % 2]
     buffer.cursor = if @cursor is some(place) and place.row == row { place.column } else { none }
-    @shaper = Shaper.new(buffer.cells.size, buffer.cursor)
+    span = if @span?.row == row { @span } else { none }
+    @shaper = Shaper.new(buffer.cells.size, buffer.cursor, span)
   }
 }
 
@@ -230,7 +239,7 @@ fn Pipeline.start_row(edit self, screen_row: Size, row: Int?) {
   @row = row
   @link = :unread
   @fetched = 0
-  @shaper = Shaper.new(@buffers[0].cells.size, none)
+  @shaper = Shaper.new(@buffers[0].cells.size, none, none)
 }
 
 // The claims above use these definitions, which are never compiled.

@@ -5,7 +5,7 @@ import ./writer { Row }
 fn started(cursor: Place? = none) -> Pipeline {
   font = sheet.parse("cell 1 1\ndraw a b ab\n# # ##")
   var pipeline = Pipeline.new(font, 2)
-  pipeline.start_frame(0, cursor, 4)
+  pipeline.start_frame(0, cursor, none, 4)
   pipeline
 }
 

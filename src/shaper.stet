@@ -6,6 +6,9 @@
 //
 // A shape is settled as if the word ended there. If a stroke fits between it and the shape before,
 // that takes one more cycle, in which both get their forms.
+//
+// No join or stroke reaches the cursor's cell or the plain span, so each of those cells is settled
+// in one cycle.
 
 part proofs/shaper
 
@@ -14,6 +17,7 @@ import ./font { Rule, Tile }
 import ./forms { FormKey, Forms, Stroke }
 import ./shapes { Lettering }
 import ./strokes { first_fit, first_tile_of, is_shown_as, shown_tile, stroke_into }
+import ./writer { Span }
 
 data Match { first_tile: Tile, size: Size }
 
@@ -23,8 +27,9 @@ data Settled { from: Size, shape: Tile, left: Stroke? }
 pub type Shaper {
   pub readonly row_length: Size,
 
-  // The cursor's column, if it's in this row.
+  // The cursor's column and the plain span, if they're in this row.
   pub readonly cursor: Size?,
+  pub readonly span: Span?,
 
   // The cells before this one have their final tiles.
   pub readonly settled: Size = 0,
@@ -51,18 +56,24 @@ pub type Shaper {
       }
   }
 
-pub fn Shaper.new(row_length: Size, cursor: Size?) -> Shaper {
+pub fn Shaper.new(row_length: Size, cursor: Size?, span: Span?) -> Shaper {
   claim result.row_length == row_length and result.cursor == cursor and result.settled == 0
   claim every automaton: Automaton, cells: List<Tile> { result.has_read(automaton, cells) }
   claim every automaton: Automaton, rules: List<Rule>, forms: Forms, cells: List<Tile> {
     if cells.size == row_length { result.is_shaping(automaton, rules, forms, [], cells) }
   }
 
-  Shaper { row_length, cursor }
+  Shaper { row_length, cursor, span }
 }
 
 // Whether the next cell to look at has yet to be fetched.
 pub fn Shaper.is_waiting(self, fetched: Size) -> Bool { fetched <= @probe < @row_length }
+
+// Whether a cell may be part of a join or have a stroke.
+fn Shaper.may_join(self, column: Size) -> Bool {
+  is_in_span = @span is some(span) and span.column <= column and column - span.column < span.cells
+  @cursor != column and not is_in_span
+}
 
 // Runs one cycle on a row whose first cells have been fetched.
 pub inline fn Shaper.step(
@@ -129,8 +140,8 @@ pub inline fn Shaper.step(
 
   if @is_waiting(fetched) { return }
 
-  // The row's end and the cursor both act as a letter that's in no join.
-  can_join = @probe < @row_length and @cursor != @probe
+  // The row's end, the cursor and the span all act as a letter that's in no join.
+  can_join = @probe < @row_length and @may_join(@probe)
   if can_join and automaton.next(@state, cells[@probe]) is some(state) {
     @state = state
     @probe += 1
@@ -161,8 +172,8 @@ inline fn Shaper.settle(edit self, forms: Forms, edit cells: [Tile]) {
   // The first test only saves time, for a font with no forms.
   if not forms.tiles.is_empty()
       and @last is some(last)
-      and @cursor != last.from
-      and @cursor != @settled
+      and @may_join(last.from)
+      and @may_join(@settled)
       and forms.connect(last.shape, last.left, shape.first_tile) is some(connection) {
     if not @is_connecting {
       @is_connecting = true
@@ -177,7 +188,14 @@ inline fn Shaper.settle(edit self, forms: Forms, edit cells: [Tile]) {
   }
 
   last = Settled { from: @settled, shape: shape.first_tile, left }
-  self = Shaper { row_length: @row_length, cursor: @cursor, settled: end, probe: end, last }
+  self = Shaper {
+    row_length: @row_length,
+    cursor: @cursor,
+    span: @span,
+    settled: end,
+    probe: end,
+    last,
+  }
 }
 
 inline fn draw(edit cells: [Tile], from: Size, to: Size, first_tile: Tile) {

@@ -23,7 +23,7 @@ fn shaped(joins: [Str], text: Str, cursor: Size? = none) -> Text {
   }
 
   automaton = Automaton.new(font)
-  var cells = tiles_of(font, text), shaper = Shaper.new(text.size, cursor)
+  var cells = tiles_of(font, text), shaper = Shaper.new(text.size, cursor, none)
   while shaper.settled < text.size { shaper.step(automaton, font.forms, edit cells, text.size) }
   cells.map(tile => names[tile]).join("")
 }
@@ -58,7 +58,7 @@ test "the cursor splits a join, and what's left on each side joins again" {
 test "the shaper waits for a letter that could make a longer join" {
   font = font_of("fi", ["ff", "ffi"])
   automaton = Automaton.new(font)
-  var cells = tiles_of(font, "ff "), shaper = Shaper.new(3, none)
+  var cells = tiles_of(font, "ff "), shaper = Shaper.new(3, none, none)
   for _ in 0..9 { shaper.step(automaton, font.forms, edit cells, 2) }
   expect shaper.settled == 0
 

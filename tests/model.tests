@@ -26,10 +26,16 @@ fn Typeface.has_join_from(self, letters: [Char]) -> Bool {
   @joins.any(join => join.letters.starts_with(beginning))
 }
 
+// Whether a cell has to show its own letter, with no strokes.
+fn stays_plain(column: Int, cursor: Int?, span: Span?) -> Bool {
+  cursor == column or (span is some(plain) and plain.column <= column < plain.column + plain.cells)
+}
+
 // The glyph or join that's drawn from this column on, if no earlier join covers it, in its plain
 // form.
-fn Typeface.shape_at(self, letters: [Char], column: Int, cursor: Int?) -> Form {
-  end = if cursor is some(at) and column <= at < letters.size { at } else { letters.size }
+fn Typeface.shape_at(self, letters: [Char], column: Int, cursor: Int?, span: Span?) -> Form {
+  var end = column
+  while end < letters.size and not stays_plain(end, cursor, span) { end += 1 }
   rest = text_of(letters[column..end])
   matches = @joins.filter(join => rest.starts_with(join.letters))
   if matches.max_by(join => join.letters.size) is some(longest) {
@@ -46,8 +52,15 @@ fn Typeface.find_form(self, letters: Str, left: Text?, right: Text?) -> read For
 }
 
 // The stroke between a shape that starts at this column and the one before it.
-fn Typeface.stroke_into(self, shape: Form, column: Int, before: Form?, cursor: Int?) -> Text? {
-  if cursor == column or cursor == column - 1 { return none }
+fn Typeface.stroke_into(
+  self,
+  shape: Form,
+  column: Int,
+  before: Form?,
+  cursor: Int?,
+  span: Span?,
+) -> Text? {
+  if stays_plain(column, cursor, span) or stays_plain(column - 1, cursor, span) { return none }
   neighbor = try before
   @strokes.first_where(stroke => {
     @find_form(neighbor.letters, neighbor.left, stroke) is not none
@@ -55,11 +68,11 @@ fn Typeface.stroke_into(self, shape: Form, column: Int, before: Form?, cursor: I
   })
 }
 
-pub fn Typeface.draw_row(self, letters: [Char], cursor: Int?) -> List<Text> {
+pub fn Typeface.draw_row(self, letters: [Char], cursor: Int?, span: Span? = none) -> List<Text> {
   var shapes = List<Form>(), column = 0
   while column < letters.size {
-    var shape = @shape_at(letters, column, cursor)
-    shape.left = @stroke_into(shape, column, shapes.last(), cursor)
+    var shape = @shape_at(letters, column, cursor, span)
+    shape.left = @stroke_into(shape, column, shapes.last(), cursor, span)
     column += shape.letters.char_count()
     shapes.push(shape)
   }
@@ -90,6 +103,7 @@ data Fetch {
   row: Int,
   next: Int?,
   cursor: Int?,
+  span: Span?,
   letters: List<Char> = [],
   times: List<Int> = [],
   shaped_at: Int? = none,
@@ -98,6 +112,7 @@ data Fetch {
 // The cycle in which each cell is shaped, as far as the letters so far decide that. For each shape,
 // the shaper spends a cycle on every letter that could still be in a join, and one more. It can't
 // see a letter until it has come. A stroke on the shape's left takes another cycle after those.
+// A cell of the span can't be in a join, so it takes just the one.
 fn Typeface.shaping_times(self, fetch: Fetch, length: Int) -> List<Int> {
   var shaped = List<Int>(), time = 0, before: Form? = none
   while shaped.size < length {
@@ -105,12 +120,12 @@ fn Typeface.shaping_times(self, fetch: Fetch, length: Int) -> List<Int> {
     for look in column..=length {
       if look < length { time = max(time, fetch.times.get(look) else return shaped) }
       time += 1
-      if look == length or fetch.cursor == look { break }
+      if look == length or stays_plain(look, fetch.cursor, fetch.span) { break }
       if not @has_join_from(fetch.letters[column..look + 1]) { break }
     }
 
-    shape = @shape_at(fetch.letters, column, fetch.cursor)
-    left = @stroke_into(shape, column, before, fetch.cursor)
+    shape = @shape_at(fetch.letters, column, fetch.cursor, fetch.span)
+    left = @stroke_into(shape, column, before, fetch.cursor, fetch.span)
     if left is not none { time += 1 }
     shaped.grow_by(shape.letters.char_count(), time)
     before = Form { ..shape, left }
@@ -169,7 +184,7 @@ pub fn Model.next_frame(edit self) -> Picture {
   length = @screen.columns + @screen.extra_columns
   line_cycles = @screen.columns + 1 + @screen.line_gap
   var picture = Picture { bitmap: [], late_rows: [] }
-  var is_latched = false, scroll = @scroll, cursor = @cursor
+  var is_latched = false, scroll = @scroll, cursor = @cursor, span = @span
   var fetches = List<Fetch>(), drawn = List<List<Text>>()
 
   for y in -@screen.blank_lines..@screen.rows * height {
@@ -177,7 +192,7 @@ pub fn Model.next_frame(edit self) -> Picture {
       is_free = y < 0 or cycle > @screen.columns
       is_writing = is_free and @words.first() is some(word) and word.at <= @now
       if not is_latched and not is_writing {
-        (is_latched, scroll, cursor) = (true, @scroll, @cursor)
+        (is_latched, scroll, cursor, span) = (true, @scroll, @cursor, @span)
       }
 
       upcoming: Int? = if fetches.last() is some(last) { last.next } else { scroll.top }
@@ -198,7 +213,7 @@ pub fn Model.next_frame(edit self) -> Picture {
           if fetches.get(screen_row) is some(fetch) {
             shaped = @face.shaping_times(fetch, length).count(time => time < @now)
             if shaped == length {
-              lines = @face.draw_row(fetch.letters, fetch.cursor)
+              lines = @face.draw_row(fetch.letters, fetch.cursor, fetch.span)
             } else {
               picture.late_rows.push(LateRow {
                 ..late,
@@ -237,7 +252,8 @@ pub fn Model.next_frame(edit self) -> Picture {
           }
         } else if upcoming is some(row) and fetches.size < finished + 2 {
           column: Int? = if cursor?.row == row { cursor?.column } else { none }
-          fetches.push(Fetch { row, next: @links[row], cursor: column })
+          plain: Span? = if span is some(cells) and cells.row == row { cells } else { none }
+          fetches.push(Fetch { row, next: @links[row], cursor: column, span: plain })
         }
       }
 

@@ -34,6 +34,11 @@ pub type Shaper {
   // The cells before this one have their final tiles.
   pub readonly settled: Size = 0,
 
+  // Joins and strokes stay in resumed..stop, the stretch around settled that has neither the cursor
+  // nor the span. It's kept so that most cycles needn't look at those.
+  resumed: Size = 0,
+  stop: Size,
+
   // The next cell to look at. The letters from settled up to here led to state.
   probe: Size = 0,
   state: State = start,
@@ -63,16 +68,22 @@ pub fn Shaper.new(row_length: Size, cursor: Size?, span: Span?) -> Shaper {
     if cells.size == row_length { result.is_shaping(automaton, rules, forms, [], cells) }
   }
 
-  Shaper { row_length, cursor, span }
+  Shaper { row_length, cursor, span, stop: next_stop(0, row_length, cursor, span) }
 }
 
 // Whether the next cell to look at has yet to be fetched.
 pub fn Shaper.is_waiting(self, fetched: Size) -> Bool { fetched <= @probe < @row_length }
 
-// Whether a cell may be part of a join or have a stroke.
-fn Shaper.may_join(self, column: Size) -> Bool {
-  is_in_span = @span is some(span) and span.column <= column and column - span.column < span.cells
-  @cursor != column and not is_in_span
+// The first cell from this one on that has to be plain, or else the row's end.
+fn next_stop(from: Size, row_length: Size, cursor: Size?, span: Span?) -> Size {
+  var stop = row_length
+  if cursor is some(column) and from <= column { stop = min(stop, column) }
+  if span is some(plain) {
+    first = max(from, plain.column)
+    if first < plain.column + plain.cells { stop = min(stop, first) }
+  }
+
+  stop
 }
 
 // Runs one cycle on a row whose first cells have been fetched.
@@ -141,8 +152,7 @@ pub inline fn Shaper.step(
   if @is_waiting(fetched) { return }
 
   // The row's end, the cursor and the span all act as a letter that's in no join.
-  can_join = @probe < @row_length and @may_join(@probe)
-  if can_join and automaton.next(@state, cells[@probe]) is some(state) {
+  if @probe < @stop and automaton.next(@state, cells[@probe]) is some(state) {
     @state = state
     @probe += 1
     if automaton.join_at(state) is some(first_tile) {
@@ -172,8 +182,7 @@ inline fn Shaper.settle(edit self, forms: Forms, edit cells: [Tile]) {
   // The first test only saves time, for a font with no forms.
   if not forms.tiles.is_empty()
       and @last is some(last)
-      and @may_join(last.from)
-      and @may_join(@settled)
+      and @resumed < @settled < @stop
       and forms.connect(last.shape, last.left, shape.first_tile) is some(connection) {
     if not @is_connecting {
       @is_connecting = true
@@ -187,14 +196,10 @@ inline fn Shaper.settle(edit self, forms: Forms, edit cells: [Tile]) {
     draw(edit cells, @settled, end, shape.first_tile)
   }
 
-  last = Settled { from: @settled, shape: shape.first_tile, left }
-  self = Shaper {
-    row_length: @row_length,
-    cursor: @cursor,
-    span: @span,
-    settled: end,
-    probe: end,
-    last,
+  @last = Settled { from: @settled, shape: shape.first_tile, left }
+  (@settled, @probe, @state, @longest, @is_connecting) = (end, end, start, none, false)
+  if end > @stop {
+    (@resumed, @stop) = (end, next_stop(end, @row_length, @cursor, @span))
   }
 }
 

@@ -1,13 +1,13 @@
-import ligatron { Place, Scroll }
+import ligatron { Place, Scroll, Write }
 import random
 import ./model { Model, Timed }
 import ./samples {
-  any_place, any_screen, any_script, any_words, any_write, display_of, large_screen, large_typeface,
-  with_any_forms,
+  any_place, any_screen, any_script, any_span, any_words, any_write, display_of, large_screen,
+  large_typeface, with_any_forms,
 }
 
 // Runs a random session on both consoles. Returns how many of its frames had a late row.
-fn compare(seed: Int, is_cursive: Bool) -> Int {
+fn compare(seed: Int, is_cursive: Bool, has_spans: Bool) -> Int {
   var rng = random.new(seed)
   face = any_script(edit rng, is_cursive)
   screen = any_screen(edit rng)
@@ -19,7 +19,12 @@ fn compare(seed: Int, is_cursive: Bool) -> Int {
     for _ in 0..rng.below(12) {
       at = real.now
         + if rng.chance(0.4) { burst } else if rng.chance(0.3) { 0 } else { rng.below(2 * period) }
-      write = any_write(edit rng, screen, face.cell)
+      write: Write = if has_spans and rng.chance(0.3) {
+        :plain_span(if rng.chance(0.2) { none } else { any_span(edit rng, screen) })
+      } else {
+        any_write(edit rng, screen, face.cell)
+      }
+
       if screen.line_gap == 0 and screen.blank_lines == 0 {
         expect real.write(at, write) fails :no_free_cycles
       } else {
@@ -39,20 +44,21 @@ fn compare(seed: Int, is_cursive: Bool) -> Int {
 }
 
 test "every dot and every late row agrees with the plain console" (seed: u32) {
-  _ = compare(seed, each(false, true))
+  _ = compare(seed, each(false, true), each(false, true))
 }
 
 test "they agree on a fixed run of sessions, of which many have late rows and many don't" {
   set_time_limit(120s)
   is_cursive = each(false, true)
+  has_spans = each(false, true)
   var late_frames = 0
-  for seed in 0..500 { late_frames += compare(seed, is_cursive) }
+  for seed in 0..500 { late_frames += compare(seed, is_cursive, has_spans) }
   expect 400 < late_frames < 1600
 }
 
 // Runs a session at a real size on both consoles. A page is written and scrolled, and then comes a
 // burst of hundreds of writes for a few cycles. Returns how many rows were late in each frame.
-fn compare_large(seed: Int, is_cursive: Bool) -> List<Size> {
+fn compare_large(seed: Int, is_cursive: Bool, has_spans: Bool) -> List<Size> {
   var rng = random.new(seed)
   var face = large_typeface(edit rng)
   if is_cursive { face = with_any_forms(edit rng, face) }
@@ -73,6 +79,10 @@ fn compare_large(seed: Int, is_cursive: Bool) -> List<Size> {
 
     writes.push(Timed { at: real.frame_start(frame), write: :scroll(scroll) })
     writes.push(Timed { at: real.frame_start(frame), write: :cursor(any_place(edit rng, screen)) })
+    if has_spans {
+      span = any_span(edit rng, screen)
+      writes.push(Timed { at: real.frame_start(frame), write: :plain_span(span) })
+    }
   }
 
   burst = real.line_start(1, rng.below(real.height() / 2))
@@ -107,9 +117,10 @@ fn compare_large(seed: Int, is_cursive: Bool) -> List<Size> {
 test "they agree at the size of a real typeface and terminal, with and without late rows" {
   set_time_limit(120s)
   is_cursive = each(false, true)
+  has_spans = each(false, true)
   var whole_pages = 0, partly_late = 0
   for seed in 0..16 {
-    late_rows = compare_large(seed, is_cursive)
+    late_rows = compare_large(seed, is_cursive, has_spans)
     whole_pages += Int(late_rows[0] == 0)
     partly_late += Int(0 < late_rows[1] < 20)
   }

@@ -1,7 +1,7 @@
 // Each size that README.md allows, at its largest, and counts that pass 16 bits. They're tried one
 // at a time, since memory takes 4 bytes a cell.
 
-import ligatron { Cell, Display, Font, Form, Glyph, Join, LateRow, Place, Screen, Scroll }
+import ligatron { Cell, Display, Font, Form, Glyph, Join, LateRow, Place, Screen, Scroll, Span }
 
 const most = 0xffff
 
@@ -25,6 +25,19 @@ test "the longest row scrolls to its end, where a join and the cursor still work
   expect frame.bitmap() == [row[3 * most - 1..6 * most - 1]]
 }
 
+test "a span covers all of the longest row, or ends or starts far along it" {
+  screen = Screen { columns: most, rows: 1, extra_columns: most, blank_lines: 8 }
+  var display = Display.new(small_font(), screen)
+  display.write(0, :text(Place { row: 0, column: 0 }, "fi".repeat(most)))
+  display.write(0, :scroll(Scroll { right: 3 * most }))
+  for (before, after) in [(0, 0), (0, 1), (most - 2, 1)] {
+    pairs = most - before - after
+    display.write(display.now, :plain_span(Span { row: 0, column: 2 * before, cells: 2 * pairs }))
+    row = "#.##.#".repeat(before) + "##..#.".repeat(pairs) + "#.##.#".repeat(after)
+    expect display.next_frame().bitmap() == [row[3 * most..]]
+  }
+}
+
 test "the most rows stay linked in order, down to the last" {
   screen = Screen { columns: 1, rows: most, extra_rows: most, line_gap: 4 }
   var display = Display.new(small_font(), screen)
@@ -39,6 +52,15 @@ test "the most rows stay linked in order, down to the last" {
   expected[most - 1] = "##."
   frame = display.next_frame()
   expect frame.late_rows.is_empty() and frame.bitmap() == expected
+}
+
+test "a span may be in the last of the most rows" {
+  var display = Display.new(small_font(), Screen { columns: 2, rows: most, extra_rows: most })
+  last = 2 * most - 1
+  for row in last - 1..=last { display.write(0, :text(Place { row, column: 0 }, "fi")) }
+  display.write(0, :plain_span(Span { row: last, column: 0, cells: 2 }))
+  display.write(0, :scroll(Scroll { top: most }))
+  expect display.next_frame().bitmap()[most - 2..] == ["#.##.#", "##..#."]
 }
 
 test "the tallest cell has every line in its place, and scrolls by all but one of them" {

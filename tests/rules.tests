@@ -3,7 +3,7 @@
 import ligatron { Cell, Display, Form, Glyph, Join, Place, Screen, Scroll }
 import random { Rng }
 import ./model { Typeface }
-import ./samples { any_place, any_screen, any_script, any_text, display_of }
+import ./samples { any_place, any_screen, any_script, any_span, any_text, display_of }
 
 // The same screen, with so much time that no row can be late.
 fn unhurried(screen: Screen) -> Screen { Screen { ..screen, line_gap: 60, blank_lines: 4 } }
@@ -131,6 +131,12 @@ test "no stroke dangles, and forms change nothing but the strokes" (seed: u32) {
   var plain = showing(Typeface { ..face, forms: [] }, screen, page)
   cursive.write(0, :cursor(cursor))
   plain.write(0, :cursor(cursor))
+  if each(false, true) {
+    span = any_span(edit rng, screen)
+    cursive.write(0, :plain_span(span))
+    plain.write(0, :plain_span(span))
+  }
+
   plain_lines = plain.next_frame().bitmap()
   for row, line in cursive.next_frame().bitmap() {
     var leaving = ".."
@@ -168,6 +174,44 @@ test "the cursor's cell always shows its own letter, inverted" (seed: u32) {
   }
 }
 
+// How some letters look as a whole row.
+fn drawn_alone(face: Typeface, letters: [Char]) -> List<Text> {
+  if letters.is_empty() { return List.filled(face.cell.height, "") }
+  text = letters.map(letter => "{letter}").join("")
+  var display = showing(face, unhurried(Screen { columns: letters.size, rows: 1 }), [text])
+  display.next_frame().bitmap()
+}
+
+test "a span shows plain letters, each side looks as it would alone, and no other row changes" (
+  seed: u32,
+) {
+  var rng = random.new(seed)
+  face = any_script(edit rng, each(false, true))
+  screen = whole(any_screen(edit rng))
+  page = any_page(edit rng, screen)
+  var display = showing(face, screen, page)
+  unmarked = display.next_frame().bitmap()
+  for _ in 0..8 {
+    span = any_span(edit rng, screen)
+    letters = page[span.row].char_list()
+    end = span.column + span.cells
+    before = drawn_alone(face, letters[..span.column])
+    within = drawn_alone(Typeface { ..face, joins: [], forms: [] }, letters[span.column..end])
+    after = drawn_alone(face, letters[end..])
+
+    var expected = copy unmarked
+    for y in 0..face.cell.height {
+      expected[span.row * face.cell.height + y] = before[y] + within[y] + after[y]
+    }
+
+    display.write(display.now, :plain_span(span))
+    expect display.next_frame().bitmap() == expected
+  }
+
+  display.write(display.now, :plain_span(none))
+  expect display.next_frame().bitmap() == unmarked
+}
+
 test "a scrolled screen is a window on one unchanging picture" (seed: u32) {
   var rng = random.new(seed)
   face = any_script(edit rng, each(false, true))
@@ -177,6 +221,12 @@ test "a scrolled screen is a window on one unchanging picture" (seed: u32) {
   var all = showing(face, whole(screen), page), window = showing(face, screen, page)
   all.write(0, :cursor(cursor))
   window.write(0, :cursor(cursor))
+  if each(false, true) {
+    span = any_span(edit rng, screen)
+    all.write(0, :plain_span(span))
+    window.write(0, :plain_span(span))
+  }
+
   picture = all.next_frame().bitmap()
   for y in 0..picture.size {
     right = rng.between(0, screen.extra_columns * face.cell.width)

@@ -1,7 +1,7 @@
 // Random fonts, screens and writes. The small ones have few letters, so joins match and overlap
 // often. The large ones are of the size of a real typeface and terminal.
 
-import ligatron { Cell, Display, Font, Form, Glyph, Join, Place, Screen, Scroll, Write }
+import ligatron { Cell, Display, Font, Form, Glyph, Join, Place, Screen, Scroll, Span, Write }
 import random { Rng }
 import ./model { Typeface }
 
@@ -154,6 +154,12 @@ pub fn any_place(edit rng: Rng, screen: Screen) -> Place {
   Place { row: rng.below(screen.memory_rows()), column: rng.below(screen.row_length()) }
 }
 
+pub fn any_span(edit rng: Rng, screen: Screen) -> Span {
+  Place { row, column } = any_place(edit rng, screen)
+  Span { row, column, cells: rng.between(1, screen.row_length() - column) }
+}
+
+// Any write but a span, so that there are sessions that never set one.
 pub fn any_write(edit rng: Rng, screen: Screen, cell: Cell) -> Write {
   place = any_place(edit rng, screen)
   match rng.below(10) {

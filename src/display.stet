@@ -4,7 +4,7 @@
 part proofs/display
 
 import ./dots { is_blank, is_lit, is_window, row_dot, shaped_dot }
-import ./fetches { Fetch, adds_only_from, cursor_in, follow_links, linked_row }
+import ./fetches { Fetch, adds_only_from, cursor_in, follow_links, linked_row, span_in }
 import ./font { Font }
 import ./frame { Frame, LateRow }
 import ./pipeline { Pipeline, Progress }
@@ -146,10 +146,11 @@ pub fn Display.next_frame(edit self) -> Frame {
 pub fn Display.scan(edit self, beam: fn(Size, [u8])) -> List<LateRow> {
   claim @frame_number == old @frame_number + 1
 
-  // The scroll and the cursor are those that memory had at one moment of this frame.
+  // The scroll, the cursor and the span are those that memory had at one moment of this frame.
   claim old @landed.size <= @latched.size
   claim @pipeline.top == @latched_memory().scroll.top
     and @pipeline.cursor == @latched_memory().cursor
+    and @pipeline.span == @latched_memory().span
 
   // Each line is a window on its shaped row, or else is blank because it's reported or has no row.
   claim @lines.size == @screen.rows * @font.cell.height
@@ -400,6 +401,7 @@ spec fn Display.lettering(self, fetch: Fetch) -> Lettering {
     rules: @font.rules,
     letters: fetch.letters,
     cursor: cursor_in(@pipeline.cursor, fetch.row),
+    span: span_in(@pipeline.span, fetch.row),
   }
 }
 

@@ -2,7 +2,7 @@
 // takes no memory.
 
 import ./font { Tile }
-import ./writer { Memory, Place }
+import ./writer { Memory, Place, Span }
 
 // A row of the screen whose link has been read, with the letters that have been read so far.
 pub spec data Fetch { row: Int, next: Int?, letters: List<Tile> }
@@ -17,6 +17,11 @@ pub spec fn with_letters(fetches: [Fetch], letters: [Tile]) -> List<Fetch> {
 pub spec fn cursor_in(cursor: Place?, row: Int) -> Int? {
   place = try cursor
   if place.row == row { place.column } else { none }
+}
+
+// The plain span, if it's in this row of memory.
+pub spec fn span_in(span: Span?, row: Int) -> Span? {
+  if span is some(plain) and plain.row == row { plain } else { none }
 }
 
 // The row of memory that the links put at a row of the screen. It's none once they've ended.

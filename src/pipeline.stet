@@ -7,7 +7,8 @@
 
 import ./automaton { Automaton }
 import ./fetches {
-  Fetch, additions_add_up, adds_only_from, cursor_in, follow_links, linked_row, with_letters,
+  Fetch, additions_add_up, adds_only_from, cursor_in, follow_links, linked_row, span_in,
+  with_letters,
 }
 import ./font { Font, Rule, Tile, space }
 import ./forms { Forms }
@@ -77,7 +78,8 @@ internal fn Pipeline.start_frame(
 ) {
   claim @is_sound() and @rules == old @rules and @row_length() == (old self).row_length()
   claim identical(@forms, old @forms)
-  claim @top == top and @cursor == cursor and @fetches == [] and @reached == 0 and @open <= 2
+  claim @top == top and @cursor == cursor and @span == span
+  claim @fetches == [] and @reached == 0 and @open <= 2
 
   @top = proof_only(top)
   @fetches = proof_only([])
@@ -182,6 +184,7 @@ fn Pipeline.fill(edit self, letters: [Tile], cycles: Size, has_memory: Bool) -> 
   for cycle in 0..cycles {
     invariant shaper.is_shaping(@automaton, @rules, @forms, known, buffer.cells)
       and shaper.cursor == @shaper.cursor
+      and shaper.span == @shaper.span
 
     if shaper.is_waiting(after) { break }
     shaper.step(@automaton, @forms, edit buffer.cells, min(before + cycle, after))
@@ -268,7 +271,12 @@ internal spec fn Pipeline.holds(self, screen_row: Int) -> Bool {
   buffer = @buffers[screen_row % 2]
   buffer.cursor == cursor_in(@cursor, fetch.row)
     and is_shown_as(
-      Lettering { rules: @rules, letters: fetch.letters, cursor: buffer.cursor },
+      Lettering {
+        rules: @rules,
+        letters: fetch.letters,
+        cursor: buffer.cursor,
+        span: span_in(@span, fetch.row),
+      },
       @forms,
       buffer.cells,
     )
@@ -280,6 +288,7 @@ spec fn Pipeline.is_filling(self) -> Bool {
   buffer = @buffers[@screen_row % 2]
   buffer.cursor == cursor_in(@cursor, fetch.row)
     and @shaper.cursor == buffer.cursor
+    and @shaper.span == span_in(@span, fetch.row)
     and @shaper.row_length == buffer.cells.size
     and fetch.letters.size == @fetched <= buffer.cells.size
     and @shaper.is_shaping(@automaton, @rules, @forms, fetch.letters, buffer.cells)
@@ -293,6 +302,7 @@ internal spec fn Pipeline.goes_on_from(self, before: Pipeline) -> Bool {
     and @row_length() == before.row_length()
     and @top == before.top
     and @cursor == before.cursor
+    and @span == before.span
     and before.screen_row <= @screen_row
     and (every screen_row in 0..before.screen_row {
       @fetches.get(screen_row) == before.fetches.get(screen_row)

@@ -15,7 +15,7 @@ part proofs/shaper
 import ./automaton { Automaton, State, start }
 import ./font { Rule, Tile }
 import ./forms { FormKey, Forms, Stroke }
-import ./shapes { Lettering }
+import ./shapes { Lettering, is_clear }
 import ./strokes { first_fit, first_tile_of, is_shown_as, shown_tile, stroke_into }
 import ./writer { Span }
 
@@ -48,21 +48,24 @@ pub type Shaper {
   last: Settled? = none,
   is_connecting: Bool = false,
 }
-  // A join lies within the letters that were looked at, which stop at the row's end and the cursor.
-  claim @settled <= @probe <= @row_length
-  claim if @longest is some(join) { 1 <= join.size <= @probe - @settled }
-  claim if @cursor is some(column) { not (@settled <= column < @probe) }
+  // The stretch is clear, and as long as it can be.
+  claim is_clear(@cursor, @span, @resumed, @stop)
+  claim @resumed == 0 or not is_clear(@cursor, @span, @resumed - 1, @resumed)
+  claim @stop == @row_length or not is_clear(@cursor, @span, @stop, @stop + 1)
 
-  // The last shape only has the cursor's cell if that's all of it.
+  // A join lies within the letters that were looked at, which lie within the stretch.
+  claim @resumed <= @settled <= @probe <= @stop <= @row_length
+  claim if @longest is some(join) { 1 <= join.size <= @probe - @settled }
+
+  // The last shape only has the cursor's cell, or one of the span's, if that's all of it.
   claim if @last is some(last) {
     last.from < @settled
-      and if @cursor is some(column) and last.from <= column < @settled {
-        @settled == last.from + 1
-      }
+      and (@settled == last.from + 1 or is_clear(@cursor, @span, last.from, @settled))
   }
 
 pub fn Shaper.new(row_length: Size, cursor: Size?, span: Span?) -> Shaper {
-  claim result.row_length == row_length and result.cursor == cursor and result.settled == 0
+  claim result.row_length == row_length and result.settled == 0
+  claim result.cursor == cursor and result.span == span
   claim every automaton: Automaton, cells: List<Tile> { result.has_read(automaton, cells) }
   claim every automaton: Automaton, rules: List<Rule>, forms: Forms, cells: List<Tile> {
     if cells.size == row_length { result.is_shaping(automaton, rules, forms, [], cells) }
@@ -97,19 +100,23 @@ pub inline fn Shaper.step(
   require cells.size == @row_length, @settled < @row_length
 
   // Only the cells that it settles and those of the shape before them change, and never the one
-  // under the cursor.
-  claim old @settled <= @settled and @row_length == old @row_length and @cursor == old @cursor
+  // under the cursor or one in the span.
+  claim old @settled <= @settled and @row_length == old @row_length
+  claim @cursor == old @cursor and @span == old @span
   claim every column in 0..cells.size {
-    if @cursor == column
+    if not is_clear(@cursor, @span, column, column + 1)
         or @settled == old @settled
         or not ((old self).last_start() <= column < @settled) {
       cells[column] == (old cells)[column]
     }
   }
 
-  // The cursor's cell is settled by itself.
-  claim if @cursor is some(column) and old @settled <= column < @settled {
-    @settled == old @settled + 1
+  // The cursor's cell is settled by itself, and so is each of the span's.
+  claim if not is_clear(@cursor, @span, old @settled, @settled) { @settled == old @settled + 1 }
+
+  // Such a cell takes one cycle, once it has been fetched.
+  claim if not is_clear(@cursor, @span, old @settled, old @settled + 1) {
+    @settled == if old @settled < fetched { old @settled + 1 } else { old @settled }
   }
 
   // Unless it has to wait, it gets on.
@@ -226,7 +233,7 @@ pub spec fn Shaper.is_shaping(
     and every letters: List<Tile> {
       if letters.size == @row_length and known.is_prefix_of(letters) {
         @has_read(automaton, letters)
-          and @has_settled(Lettering { rules, letters, cursor: @cursor }, forms, cells)
+          and @has_settled(Lettering { rules, letters, cursor: @cursor, span: @span }, forms, cells)
       }
     }
 }
@@ -262,7 +269,7 @@ spec fn Shaper.has_drawn(
 ) -> Bool {
   last = @last else return false
   has_stroke = match before.last {
-    some(earlier) if @cursor != earlier.from and @cursor != last.from =>
+    some(earlier) if is_clear(@cursor, @span, last.from - 1, last.from + 1) =>
       last.left == first_fit(forms, earlier.shape, earlier.left, last.shape)
     else => last.left is none
   }
@@ -295,7 +302,7 @@ spec fn Shaper.has_read(self, automaton: Automaton, cells: [Tile]) -> Bool {
 }
 
 // Whether the shape from settled up to `end` is a whole join, or else one plain letter, and every
-// longer join that starts there would cover the cursor.
+// longer join that starts there would cover the cursor or a cell of the span.
 spec fn Shaper.is_longest(
   self,
   automaton: Automaton,
@@ -304,12 +311,12 @@ spec fn Shaper.is_longest(
   end: Int,
 ) -> Bool {
   is_whole = match automaton.join_of(letters, @settled, end) {
-    some(first_tile) if @cursor != @settled => shape == first_tile
+    some(first_tile) if is_clear(@cursor, @span, @settled, @settled + 1) => shape == first_tile
     else => end == @settled + 1 and shape == letters.get(@settled)
   }
 
   is_whole and every further in end + 1..=letters.size {
     automaton.join_of(letters, @settled, further) is none
-      or (@cursor is some(column) and @settled <= column < further)
+      or not is_clear(@cursor, @span, @settled, further)
   }
 }

@@ -2,6 +2,7 @@
 // which are never compiled.
 
 import ./font { Rule, Tile }
+import ./writer { Span }
 
 // The first tile of the join that has exactly these letters.
 pub spec fn find_join(rules: [Rule], letters: [Tile]) -> Tile? {
@@ -15,13 +16,19 @@ pub spec fn find_join(rules: [Rule], letters: [Tile]) -> Tile? {
   find_join(rules[..rules.size - 1], letters)
 }
 
-// A row's letters, with the joins and the cursor that decide their shapes.
-pub spec data Lettering { rules: List<Rule>, letters: List<Tile>, cursor: Int? }
+// Whether the cells from..to have neither the cursor nor any of the plain span.
+pub spec fn is_clear(cursor: Int?, span: Span?, from: Int, to: Int) -> Bool {
+  not (cursor is some(column) and from <= column < to)
+    and not (span is some(plain) and max(from, plain.column) < min(to, plain.column + plain.cells))
+}
+
+// A row's letters, with the joins, the cursor and the span that decide their shapes.
+pub spec data Lettering { rules: List<Rule>, letters: List<Tile>, cursor: Int?, span: Span? }
 
 // The first tile of the join that may be drawn in exactly the cells from..to.
 pub spec fn Lettering.join_in(self, from: Int, to: Int) -> Tile? {
   if not (0 <= from < to <= @letters.size) { return none }
-  if @cursor is some(column) and from <= column < to { return none }
+  if not is_clear(@cursor, @span, from, to) { return none }
   find_join(@rules, @letters[from..to])
 }
 
@@ -71,14 +78,15 @@ pub proof fn shapes_abut(row: Lettering, from: Int) {
   claim row.shape_start(row.shape_end(from)) == row.shape_end(from)
 }
 
-// Where a shape starts, no join that matches there is longer, unless it would cover the cursor.
+// Where a shape starts, no join that matches there is longer, unless it would cover the cursor or a
+// cell of the span.
 pub proof fn longest_join_wins(row: Lettering, from: Int, rule: Rule) {
   spec to = from + rule.letters.size
 
   require 0 <= from < to <= row.letters.size,
     row.letters[from..to] == rule.letters,
     row.rules.has(rule)
-  require not (row.cursor is some(column) and from <= column < to)
+  require is_clear(row.cursor, row.span, from, to)
 
   claim row.shape_end(from) >= to and row.join_in(from, row.shape_end(from)) is not none
 

@@ -5,7 +5,7 @@
 
 import ./font { Tile }
 import ./forms { FormKey, Forms, Stroke }
-import ./shapes { Lettering, shapes_abut }
+import ./shapes { Lettering, is_clear, shapes_abut }
 
 // Whether the left shape, entered by `given`, can leave by a stroke, and the right one can end on
 // it.
@@ -54,7 +54,9 @@ spec fn first_fit_below(
 pub spec fn stroke_into(row: Lettering, forms: Forms, from: Int) -> Stroke? {
   decreases from
 
-  if from <= 0 or from >= row.letters.size or row.cursor == from or row.cursor == from - 1 {
+  if from <= 0
+      or from >= row.letters.size
+      or not is_clear(row.cursor, row.span, from - 1, from + 1) {
     return none
   }
 
@@ -133,6 +135,16 @@ pub proof fn cursor_is_plain(row: Lettering, forms: Forms, column: Size) {
   require row.cursor == column, column < row.letters.size
   claim shown_tile(row, forms, column) == row.letters[column]
   claim row.shape_start(column) == column and is_plain(form_at(row, forms, column))
+}
+
+// So does each cell of the span, and no shape reaches into it from either side.
+pub proof fn span_is_plain(row: Lettering, forms: Forms, column: Size) {
+  require row.span is some(span) and span.column <= column < span.column + span.cells
+  require column < row.letters.size
+
+  claim shown_tile(row, forms, column) == row.letters[column]
+  claim row.shape_start(column) == column and row.shape_end(column) == column + 1
+  claim is_plain(form_at(row, forms, column))
 }
 
 // A font with no forms shows its plain letters and joins.

@@ -11,12 +11,12 @@ proof fn longest_is_next_shape(
   shape: Tile?,
   end: Int,
 ) {
-  spec row = Lettering { rules, letters, cursor: before.cursor }
+  spec row = Lettering { rules, letters, cursor: before.cursor, span: before.span }
   spec from = before.settled
 
   require automaton.has_joins(rules), from < end <= letters.size <= 1 << 48
   require before.is_longest(automaton, letters, shape, end)
-  require if before.cursor is some(column) and from <= column < end { end == from + 1 }
+  require if not is_clear(before.cursor, before.span, from, end) { end == from + 1 }
 
   claim row.shape_end(from) == end and shape == row.shape_at(from)
 
@@ -36,6 +36,8 @@ proof fn drawing_settles(
 
   require row.cursor == before.cursor,
     after.cursor == before.cursor,
+    row.span == before.span,
+    after.span == before.span,
     before.has_settled(row, forms, old_cells)
   require from < after.settled <= row.letters.size, row.letters.size == cells.size == old_cells.size
   require row.shape_end(from) == after.settled, after.last?.shape == row.shape_at(from)
@@ -78,7 +80,8 @@ proof fn step_keeps_shaping(
     cells.size == old_cells.size
   require before.settled <= after.settled,
     after.row_length == before.row_length,
-    after.cursor == before.cursor
+    after.cursor == before.cursor,
+    after.span == before.span
   require every column in 0..cells.size {
     if after.settled == before.settled or not (before.last_start() <= column < after.settled) {
       cells[column] == old_cells[column]
@@ -91,7 +94,7 @@ proof fn step_keeps_shaping(
     after.has_drawn(before, forms, old_cells, cells)
   }
 
-  require if before.cursor is some(column) and before.settled <= column < after.settled {
+  require if not is_clear(before.cursor, before.span, before.settled, after.settled) {
     after.settled == before.settled + 1
   }
 
@@ -108,7 +111,11 @@ proof fn step_keeps_shaping(
   prove every letters: List<Tile> {
     if letters.size == after.row_length and known.is_prefix_of(letters) {
       after.has_read(automaton, letters)
-        and after.has_settled(Lettering { rules, letters, cursor: after.cursor }, forms, cells)
+        and after.has_settled(
+          Lettering { rules, letters, cursor: after.cursor, span: after.span },
+          forms,
+          cells,
+        )
     }
   } by {
     if after.settled > before.settled {
@@ -116,7 +123,7 @@ proof fn step_keeps_shaping(
       drawing_settles(
         before,
         after,
-        Lettering { rules, letters, cursor: after.cursor },
+        Lettering { rules, letters, cursor: after.cursor, span: after.span },
         forms,
         old_cells,
         cells,
@@ -134,7 +141,7 @@ pub proof fn finished_row_is_right(
   letters: [Tile],
   cells: [Tile],
 ) {
-  spec row = Lettering { rules, letters, cursor: shaper.cursor }
+  spec row = Lettering { rules, letters, cursor: shaper.cursor, span: shaper.span }
 
   require shaper.is_shaping(automaton, rules, forms, letters, cells),
     shaper.settled == shaper.row_length

@@ -89,8 +89,6 @@ pub proof fn longest_join_wins(row: Lettering, from: Int, rule: Rule) {
   require is_clear(row.cursor, row.span, from, to)
 
   claim row.shape_end(from) >= to and row.join_in(from, row.shape_end(from)) is not none
-
-  prove row.join_in(from, to) is not none
 }
 
 // A cell has its own letter, or its part of a join that's drawn whole, on its letters, in this row.

@@ -119,6 +119,7 @@ proof fn step_keeps_shaping(
     }
   } by {
     if after.settled > before.settled {
+      // What the table found is the row's next shape, so drawing it settles those cells.
       longest_is_next_shape(before, automaton, rules, letters, after.last?.shape, after.settled)
       drawing_settles(
         before,

@@ -80,6 +80,23 @@ No stroke enters or leaves the cursor's cell, or passes either end of a row. The
 a row's end, and the space is a letter like any other. A word can end anywhere, so a form with two
 strokes is refused unless its shape also has the form with just the left one.
 
+## The plain span
+
+To judge a join or a stroke, mark a few cells and see the same letters without it. In the first
+example, with `Span` imported too, this draws the second `fi` as two plain letters:
+
+```stet
+display.write(0, :plain_span(Span { row: 0, column: 3, cells: 2 }))
+```
+
+There's one span at most. A new one replaces the old, and `:plain_span(none)` clears it. It changes
+no letter, and text that's written into it later is plain too. It belongs to its row of memory, so it
+scrolls with its letters, may lie off the screen, and shows wherever that row does. The cursor may be
+in it. Like the scroll and the cursor, it's read once a frame.
+
+No join or stroke crosses the span's edge. The letters on each side are shaped among themselves, as
+they are beside the cursor, so a span that cuts a word can change how the rest of that word is drawn.
+
 ## Using it
 
 | Call | What it does |
@@ -98,6 +115,7 @@ strokes is refused unless its shape also has the form with just the left one.
 | `:text(place, text)` | Letters in one row. They have to fit, and each needs a glyph. |
 | `:link(row, next)` | Which row is shown below `row`. Below `none`, the screen is blank. |
 | `:cursor(place)` | The cursor, which inverts its cell. `none` turns it off. |
+| `:plain_span(Span { row, column, cells })` | The cells that are drawn plain. There has to be at least one, and they have to fit in the row. `none` clears it. |
 | `:scroll(Scroll { top, down, right })` | The top row, and the dots that are cut off above and to the left. `down` is less than a cell's height, so to scroll further, change `top`. |
 
 A cell is up to 32 dots wide. A `Screen` has `columns` and `rows`, and `extra_columns` and
@@ -116,8 +134,8 @@ Time is counted in memory cycles. A frame is `blank_lines` lines and then the pi
 `columns + 1 + line_gap` cycles.
 
 - The **dot shifter** takes the first `columns + 1` cycles of each picture line, to read bitmaps.
-- The **writer** takes any other cycle in which a write is due: one for each letter, link, cursor or
-  scroll.
+- The **writer** takes any other cycle in which a write is due: one for each letter, link, cursor,
+  span or scroll.
 - The **fetch unit** gets what's left. Once a buffer is free and the row above has been shaped, it
   reads the next row's link and then each of its letters, including those off the screen. It starts
   on the top row when the frame's scroll has been read, so with no blank lines that row is always
@@ -125,6 +143,7 @@ Time is counted in memory cycles. A frame is `blank_lines` lines and then the pi
 - The **shaper** follows it, and needs no memory cycles. For each shape it takes a cycle for every
   letter that could still be part of a join, and one more. So a font with long near misses is slower.
   A shape that gets a stroke on its left takes another cycle after those, and only then is shaped.
+  A cell of the plain span takes one cycle, once it has been fetched.
 
 A row that isn't fetched and shaped when the beam reaches it is blank for that frame, and is
 reported. The rows below it stay in their places.
@@ -145,27 +164,31 @@ These are proved for every font, screen and series of writes.
   the space, fills its cells with `#` and `.`, is drawn once and, if it has two strokes, comes with
   the form that has just the left one. It then has exactly your forms, dot for dot, and your strokes
   in your order.
-- **The start.** Fresh memory is full of spaces and linked in order, with no cursor and no scroll. A
-  space is dark unless the font draws it.
+- **The start.** Fresh memory is full of spaces and linked in order, with no cursor, span or scroll.
+  A space is dark unless the font draws it.
 - **The picture.** A frame has one line for each line of the screen. Each is a window on its shaped
   row, moved by the scroll, with no dot changed but those under the cursor, which are inverted. The
   only other lines are blank, and belong to a row that's in the report or lies past the last link.
 - **The report.** It only has rows of that frame's picture, each at most once and from the top down.
   A row's deadline is the cycle in which its first line on the screen starts.
 - **The shapes.** From the left of a row, each shape is the longest join that matches without
-  covering the cursor, or else one plain letter. A join is whole, in exactly its letters' cells and
-  within its row. The cursor's cell shows its own letter.
+  covering the cursor or a cell of the span, or else one plain letter. A join is whole, in exactly
+  its letters' cells and within its row. The cursor's cell shows its own letter.
 - **The strokes.** Each shape is drawn whole, in the form that the rules above choose, which the font
   has. A shape has a stroke on its right exactly when the next one in its row has it on its left.
   None passes a row's end or touches the cursor. Forms move no letter and change no join, and the
   scroll has no part in choosing them. With no forms, every shape is plain.
+- **The plain span.** Wherever its row of memory is drawn, each of its cells shows its own letter's
+  plain glyph, and no join or stroke reaches it. Other rows, and all rows when there's no span, are
+  shaped by their letters and the cursor alone.
 - **The rows.** Each is the one that the link above it led to, with the letters that memory had as
-  they were fetched. No buffer changes while the beam is drawing from it. The scroll and the cursor
-  are those of one moment in the frame.
-- **The writes.** A write is accepted exactly when it fits the memory and the font, isn't in the past
-  and the screen has a free cycle. One that's refused changes nothing. The others land whole, in
-  order of time and then of queuing, and never early. None is lost, nothing else changes the memory,
-  and a frame that starts with a write due lands at least one letter, link, cursor or scroll.
+  they were fetched. No buffer changes while the beam is drawing from it. The scroll, the cursor
+  and the span are those of one moment in the frame.
+- **The writes.** A write is accepted exactly when it fits the memory and the font, isn't a span of
+  less than one cell, isn't in the past and the screen has a free cycle. One that's refused changes
+  nothing. The others land whole, in order of time and then of queuing, and never early. None is
+  lost, nothing else changes the memory, and a span changes no letter. A frame that starts with a
+  write due lands at least one letter, link, cursor, span or scroll.
 - **The size.** The shaper's table has at most one step for each letter of each join. The
   table of forms has one entry for each form, and its index has no more than that.
 
@@ -178,17 +201,17 @@ record, such as a frame's lines, is never compiled.
 The proofs stop at the lines that the shifter makes, and don't say when things happen. So these are
 only tested:
 
-- **Timing:** which rows are late, and their reports' `row`, `fetched` and `shaped`; the cycle that a
-  stroke takes; in which cycle a write lands; and at which moment the scroll and the cursor are read.
-  A console that reported every row as late would pass the proofs.
+- **Timing:** which rows are late, and their reports' `row`, `fetched` and `shaped`; the cycles that a
+  stroke or a span takes; in which cycle a write lands; and at which moment the scroll, the cursor
+  and the span are read. A console that reported every row as late would pass the proofs.
 - **The way in:** reading a sheet, and which error a refusal gives.
 - **The way out:** passing each line to `scan`'s closure, collecting them in a `Frame`, its `is_lit`,
   `bitmap` and `pbm`, and the count of pending writes.
 
-Random sessions, with and without forms, both small and at the size of a real typeface on 80 × 25,
-are compared with a plain console (tests/model.tests), for every dot and every late row.
-tests/cursive.tests has words worked by hand, tests/rules.tests checks the rules on whole frames,
-and tests/limits.tests tries each size at its limit, though not all at once.
+Random sessions, with and without forms and spans, both small and at the size of a real typeface on
+80 × 25, are compared with a plain console (tests/model.tests), for every dot and every late row.
+tests/cursive.tests and span.tests have words worked by hand, tests/rules.tests checks the rules on
+whole frames, and tests/limits.tests tries each size at its limit, though not all at once.
 
 The claims are about calls that return, and `next_frame` is proved not to loop forever. Those of
 `scan` are proved with the closure that `next_frame` gives it, and yours can't reach the display. It

@@ -154,56 +154,56 @@ twice as long.
 
 ## What's proved, and what's tested
 
-These are proved for every font, screen and series of writes.
+These are proved for every font, screen and series of writes, up to the lines of dots that the
+shifter makes. The proofs don't say how long anything takes, so a console that reported every row as
+late would pass them. The second list has what's only tested.
 
-- **The font.** `Font.new` accepts it exactly when nothing is drawn twice, each bitmap fills its
-  cells with `#` and `.`, and each join has two or more letters, all with glyphs. It then has each
-  of your glyphs and exactly your joins, dot for dot, and no two letters are confused.
-- **Its strokes and forms.** With those, it's accepted exactly when the rest is, no stroke is listed
-  twice or named `-`, and each form has a stroke, has only listed ones, belongs to a glyph, a join or
-  the space, fills its cells with `#` and `.`, is drawn once and, if it has two strokes, comes with
-  the form that has just the left one. It then has exactly your forms, dot for dot, and your strokes
-  in your order.
+- **The font.** `Font.new` accepts it exactly when all of these hold:
+  - Nothing is drawn twice, and each bitmap fills its cells with `#` and `.`.
+  - Each join has two or more letters, all with glyphs.
+  - No stroke is listed twice or named `-`.
+  - Each form belongs to a glyph, a join or the space, and has one or two strokes, all listed.
+  - A form with two strokes comes with the form that has just the left one.
+
+  It then has each of your glyphs, and exactly your joins and forms, dot for dot. Its strokes are in
+  your order, and no two letters are confused.
 - **The start.** Fresh memory is full of spaces and linked in order, with no cursor, span or scroll.
-  A space is dark unless the font draws it.
-- **The picture.** A frame has one line for each line of the screen. Each is a window on its shaped
-  row, moved by the scroll, with no dot changed but those under the cursor, which are inverted. The
-  only other lines are blank, and belong to a row that's in the report or lies past the last link.
-- **The report.** It only has rows of that frame's picture, each at most once and from the top down.
-  A row's deadline is the cycle in which its first line on the screen starts.
-- **The shapes.** From the left of a row, each shape is the longest join that matches without
-  covering the cursor or a cell of the span, or else one plain letter. A join is whole, in exactly
-  its letters' cells and within its row. The cursor's cell shows its own letter.
-- **The strokes.** Each shape is drawn whole, in the form that the rules above choose, which the font
-  has. A shape has a stroke on its right exactly when the next one in its row has it on its left.
-  None passes a row's end or touches the cursor. Forms move no letter and change no join, and the
-  scroll has no part in choosing them. With no forms, every shape is plain.
-- **The plain span.** Wherever its row of memory is drawn, each of its cells shows its own letter's
-  plain glyph, and no join or stroke reaches it. Other rows, and all rows when there's no span, are
-  shaped by their letters and the cursor alone.
+  The space's plain glyph is dark unless the font draws it.
+- **The writes.** A write is refused if it doesn't fit the memory or the font, is in the past or is
+  a span of less than one cell, or if the screen has no free cycle. It then changes nothing. Every
+  other write is accepted.
+- **The memory.** Only writes change it, and a span changes no letter. Writes land in order of time
+  and then of queuing, and never early. A text lands a letter at a time, so a frame may show part of
+  it. No write is lost: what hasn't landed is still queued, and a frame that starts with a write due
+  lands at least one letter, link, cursor, span or scroll.
 - **The rows.** Each is the one that the link above it led to, with the letters that memory had as
   they were fetched. No buffer changes while the beam is drawing from it. The scroll, the cursor
   and the span are those of one moment in the frame.
-- **The writes.** A write is accepted exactly when it fits the memory and the font, isn't a span of
-  less than one cell, isn't in the past and the screen has a free cycle. One that's refused changes
-  nothing. The others land whole, in order of time and then of queuing, and never early. None is
-  lost, nothing else changes the memory, and a span changes no letter. A frame that starts with a
-  write due lands at least one letter, link, cursor, span or scroll.
-- **The size.** The shaper's table has at most one step for each letter of each join. The
-  table of forms has one entry for each form, and its index has no more than that.
+- **The shapes.** From the left of a row, each shape is the longest join that matches without
+  covering the cursor or a cell of the span, or else one plain letter. A join is whole, in exactly
+  its letters' cells and within its row. The cursor's cell shows its own letter.
+- **The strokes.** Each shape is drawn whole, in the form that the rules under "Cursive scripts"
+  choose. A shape has a stroke on its right exactly when the next one in its row has it on its left.
+  None passes a row's end or touches the cursor. Forms move no letter and change no join, and the
+  scroll has no part in choosing them. With no forms, every shape is plain.
+- **The plain span.** Wherever its row of memory is drawn, each of its cells shows its own letter's
+  plain glyph, and no join or stroke reaches it. The rest of that row follows the two rules above,
+  so it may not keep the joins and strokes that it had. Other rows, and all rows when there's no
+  span, are shaped by their letters and the cursor alone.
+- **The picture.** A frame has one line for each line of the screen. A row that's in the report or
+  lies past the last link is blank. Every other row shows its shapes dot for dot, moved by the
+  scroll, with the cursor's cell inverted.
+- **The report.** It only has rows of that frame's picture, each at most once and from the top down.
+  A row's deadline is the cycle in which its first line on the screen starts.
+- **The size.** A font's memory stays in proportion to what's drawn. That's proved of the tables in
+  which joins and forms are looked up, which have at most a few entries for each letter of a join and
+  for each form. It isn't proved of the bitmaps.
 
-The claims are at the top of `Font.new`, `Automaton.new`, `Display.new`, `Display.write`,
-`Display.scan`, `Display.run_pipeline` and `Pipeline.run`, and below the types `Display` and `Forms`.
-Their terms are defined there and in src/shapes.stet, strokes.stet, dots.stet, fetches.stet and
-words.stet. The lemmas at the end of the first two say what follows for a row. What the claims
-record, such as a frame's lines, is never compiled.
-
-The proofs stop at the lines that the shifter makes, and don't say when things happen. So these are
-only tested:
+These are only tested:
 
 - **Timing:** which rows are late, and their reports' `row`, `fetched` and `shaped`; the cycles that a
   stroke or a span takes; in which cycle a write lands; and at which moment the scroll, the cursor
-  and the span are read. A console that reported every row as late would pass the proofs.
+  and the span are read.
 - **The way in:** reading a sheet, and which error a refusal gives.
 - **The way out:** passing each line to `scan`'s closure, collecting them in a `Frame`, its `is_lit`,
   `bitmap` and `pbm`, and the count of pending writes.
@@ -212,6 +212,12 @@ Random sessions, with and without forms and spans, both small and at the size of
 80 × 25, are compared with a plain console (tests/model.tests), for every dot and every late row.
 tests/cursive.tests and span.tests have words worked by hand, tests/rules.tests checks the rules on
 whole frames, and tests/limits.tests tries each size at its limit, though not all at once.
+
+The claims are at the top of `Font.new`, `Automaton.new`, `Display.new`, `Display.write`,
+`Display.scan`, `Display.run_pipeline` and `Pipeline.run`, and below the types `Font`, `Display` and
+`Forms`. Their terms are defined there and in src/shapes.stet, strokes.stet, dots.stet, fetches.stet
+and words.stet. The lemmas at the end of shapes.stet and strokes.stet say what follows for a row.
+What's recorded for the claims, such as a frame's lines, is never compiled.
 
 The claims are about calls that return, and `next_frame` is proved not to loop forever. Those of
 `scan` are proved with the closure that `next_frame` gives it, and yours can't reach the display. It

@@ -147,6 +147,9 @@ pub proof fn finished_row_is_right(
   require shaper.is_shaping(automaton, rules, forms, letters, cells),
     shaper.settled == shaper.row_length
 
+  // is_shaping only speaks of rows that code could hold, and a lemma's lists may be longer.
+  require letters.size <= 1 << 48
+
   claim is_shown_as(row, forms, cells)
 
   if shaper.last is some(last) { last_shape_is_shown(row, forms, last, cells, shaper.settled) }

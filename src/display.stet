@@ -220,7 +220,8 @@ pub fn Display.scan(edit self, beam: fn(Size, [u8])) -> List<LateRow> {
   late_rows
 }
 
-// Runs the lines of one row of the screen.
+// Runs the lines of one row of the screen. Each importer proves this again with its own closure, so
+// the hard parts are in helpers that don't take the closure.
 fn Display.scan_row(
   edit self,
   screen_row: Size,
@@ -269,26 +270,45 @@ fn Display.scan_row(
       }
     }
 
-    if is_ready {
-      buffer = @pipeline.buffer(screen_row)
-      @shifter.shift_line(@font.slices[y - top], buffer.cells, buffer.cursor, scroll.right)
-      proof tiles_make_window(
-        @shifter.line(),
-        @shifter.line_width,
-        @font,
-        @lettering(@pipeline.fetches[screen_row]),
-        buffer.cells,
-        scroll.right,
-        y - top,
-      )
-    } else {
-      @shifter.blank_line()
-    }
-
+    @make_line(screen_row, is_ready, scroll, y - top)
     @send_line(y, beam)
-    @run_shifter_cycles()
-    if y == end - 1 { @pipeline.leave() }
-    @run_free_cycles(@screen.line_gap)
+    @run_line_cycles(is_last: y == end - 1)
+  }
+}
+
+// Has the shifter make one line of a row of the screen.
+inline fn Display.make_line(
+  edit self,
+  screen_row: Size,
+  is_ready: Bool,
+  scroll: Scroll,
+  y_in_row: Int,
+) {
+  spec y = screen_row * old @font.cell.height - scroll.down + y_in_row
+
+  proved require @allows(scroll) and 0 <= y_in_row < @font.cell.height
+  proved require if is_ready { @pipeline.keeps(screen_row) }
+  claim identical(self, Display { ..old self, shifter: @shifter })
+  claim if is_ready {
+    @shows(screen_row, scroll, y, @shifter.line())
+  } else {
+    is_blank(@shifter.line(), @shifter.line_width)
+  }
+
+  if is_ready {
+    buffer = @pipeline.buffer(screen_row)
+    @shifter.shift_line(@font.slices[y_in_row], buffer.cells, buffer.cursor, scroll.right)
+    proof tiles_make_window(
+      @shifter.line(),
+      @shifter.line_width,
+      @font,
+      @lettering(@pipeline.fetches[screen_row]),
+      buffer.cells,
+      scroll.right,
+      y_in_row,
+    )
+  } else {
+    @shifter.blank_line()
   }
 }
 
@@ -303,6 +323,18 @@ fn Display.send_line(edit self, y: Size, beam: fn(Size, [u8])) {
 fn Display.report(self, screen_row: Size, progress: Progress) -> LateRow {
   Progress { row, fetched, shaped } = progress
   LateRow { frame: @frame_number, screen_row, row, deadline: @now, fetched, shaped }
+}
+
+// Runs the cycles of a line of the picture. A row's last line frees its buffer before the gap.
+inline fn Display.run_line_cycles(edit self, is_last: Bool) {
+  claim @now == old @now + @screen.line_cycles() and @keeps_writes_of(old self)
+  claim if @screen.line_gap > 0 and (old self).has_word_due() { old @landed.size < @landed.size }
+  claim @pipeline.goes_on_from(old @pipeline) and @pipeline.reached == old @pipeline.reached
+  claim is_last or @pipeline.has_run_from(old @pipeline)
+
+  @run_shifter_cycles()
+  if is_last { @pipeline.leave() }
+  @run_free_cycles(@screen.line_gap)
 }
 
 // While the shifter has the memory, only the shaper can work.

@@ -44,6 +44,13 @@ SheetError is Shown {
 }
 
 pub fn parse(sheet: Str) -> Font fails SheetError | FontError {
+  // A word that begins with // is never taken for a stroke, whether it's listed or on a form.
+  claim before Font.new(_, _, _, listed, drawn) {
+    (every name in listed { not name.starts_with("//") }) and every form in drawn {
+      not (form.left else "").starts_with("//") and not (form.right else "").starts_with("//")
+    }
+  }
+
   lines = sheet.trim_prefix("\u{feff}").lines()  // Some editors begin with a byte order mark.
   var at = skip_comments(lines, 0)
   cell = parse_cell(lines, at) else fail SheetError.expected_cell(at + 1)

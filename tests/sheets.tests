@@ -1,4 +1,4 @@
-import ligatron { Cell, Font, Glyph, Join }
+import ligatron { Cell, Font, Glyph, Join, SheetError }
 import random
 import ./model { Typeface }
 import ./samples { any_script, large_typeface, with_any_forms }
@@ -58,4 +58,24 @@ test "so do the largest cell, and a long name with several spaces" {
 
   join = Join { letters: " ".repeat(32), bitmap: [line] }
   expect reads_back(Typeface { cell: Cell { width: 1, height: 1 }, glyphs: [], joins: [join] }, 1)
+}
+
+test "a comment is skipped before a heading, and refused after any word of any line" (seed: u32) {
+  var rng = random.new(seed)
+  sheet = sheet_of(any_script(edit rng, true), rng.between(1, 12))
+  comment = each("//", "// low", "//high", "/// # .")
+  lines = sheet.lines()
+  for at, line in lines {
+    above = lines[..at].join("\n") + "\n"
+    below = "\n" + lines[at + 1..].join("\n")
+    words = line.words().list()
+    if words is ["cell" | "strokes" | "draw" | "form", ..] {
+      expect ligatron.parse_font("{above}{comment}\n{line}{below}") == ligatron.parse_font(sheet)
+    }
+
+    if words.is_empty() { continue }
+    cut = rng.between(1, words.size)
+    marked = "{words[..cut].join(" ")} {comment} {words[cut..].join(" ")}"
+    expect ligatron.parse_font(above + marked + below) fails SheetError
+  }
 }

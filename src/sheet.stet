@@ -1,6 +1,6 @@
 // Reads a font from a sheet, which is a text in which the bitmaps are drawn side by side.
 //
-//   // A comment.
+//   // A comment has a line of its own.
 //   cell 3 2
 //   strokes low high
 //
@@ -26,6 +26,7 @@ pub type SheetError =
   | misplaced_strokes(Int)
   | expected_form(Int)
   | expected_form_dots(Int)
+  | misplaced_comment(Int)
 
 SheetError is Shown {
   fn text(self) -> Text {
@@ -39,6 +40,7 @@ SheetError is Shown {
         "line {line}: expected 'form', two strokes or -, and the letters to draw"
       :expected_form_dots(line) =>
         "line {line}: expected a run of dots for each name after the strokes"
+      :misplaced_comment(line) => "line {line}: a comment needs a line of its own"
     }
   }
 }
@@ -60,7 +62,7 @@ pub fn parse(sheet: Str) -> Font fails SheetError | FontError {
   heading = (lines.get(at) else "").words().list()
   if heading is ["strokes", ..] {
     if heading.size < 2 { fail SheetError.expected_strokes(at + 1) }
-    strokes = heading[1..].map(name => copy name)
+    strokes = heading[1..].map(word => parse_stroke(word, at))
     at = skip_comments(lines, at + 1)
   }
 
@@ -79,14 +81,14 @@ pub fn parse(sheet: Str) -> Font fails SheetError | FontError {
           }
         }
       }
-      ["form", left, right, _, ..] => {
+      ["form", left_word, right_word, _, ..] => {
+        left = parse_side(left_word, at)
+        right = parse_side(right_word, at)
         block = parse_block(lines, at + 1, words[3..], cell.height) catch :expected_dots(line) {
           fail SheetError.expected_form_dots(line)
         }
 
-        for (letters, bitmap) in block {
-          forms.push(Form { letters, left: parse_side(left), right: parse_side(right), bitmap })
-        }
+        for (letters, bitmap) in block { forms.push(Form { letters, left, right, bitmap }) }
       }
       ["form", ..] => fail SheetError.expected_form(at + 1)
       ["strokes", ..] => fail SheetError.misplaced_strokes(at + 1)
@@ -119,8 +121,13 @@ fn parse_cell(lines: [Str], at: Size) -> Cell? {
   }
 }
 
-fn parse_side(word: Str) -> Text? {
-  if word == "-" { none } else { word }
+fn parse_stroke(word: Str, at: Size) -> Text {
+  if word.starts_with("//") { fail SheetError.misplaced_comment(at + 1) }
+  word
+}
+
+fn parse_side(word: Str, at: Size) -> Text? {
+  if word == "-" { none } else { parse_stroke(word, at) }
 }
 
 // Reads bitmaps that stand side by side, and returns each with the letters that its name stands

@@ -67,6 +67,36 @@ test "a write during the picture only shows in rows that haven't been fetched" {
   expect next_picture(edit console) == "#..... #..... #..... #..... #..... #....."
 }
 
+test "a page for a frame's start appears all at once, unlike one for later in the blank lines" {
+  var console = showing(["f", "f", "f"], Screen { ..small, rows: 3, line_gap: 19 })
+  for row in 0..3 {
+    console.write(console.frame_start(1), :text(Place { row, column: 0 }, "i"))
+    console.write(console.line_start(2, 0) - 9, :text(Place { row, column: 0 }, "f"))
+  }
+
+  f = "##.... #....."
+  i = ".#.... .#...."
+  for rows in [[f, f, f], [i, i, i], [i, i, f]] {
+    frame = console.next_frame()
+    expect frame.bitmap().join(" ") == rows.join(" ") and frame.late_rows.is_empty()
+  }
+}
+
+test "however little time such a page has, each of its rows is new, or else blank and reported" {
+  layout = Screen { ..small, rows: 3, line_gap: each(0..8), blank_lines: each(1..6) }
+  var console = showing(["fff", "fff", "fff"], layout)
+  while console.pending_writes() > 0 { _ = console.next_frame() }
+  for row in 0..3 {
+    console.write(console.now, :text(Place { row, column: 0 }, "iii"))
+  }
+
+  frame = console.next_frame()
+  for y, line in frame.bitmap() {
+    is_late = frame.late_rows.any(late => late.screen_row == y / 2)
+    expect line == if is_late { "......" } else { ".#..#." }
+  }
+}
+
 test "a busy writer makes a row late, and the rows below it stay in place" {
   var console = showing(["f", "f", "f", "i"], Screen { ..small, rows: 4 })
   for _ in 0..3 {

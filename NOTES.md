@@ -9,10 +9,6 @@
 - **Who gets a memory cycle that several want?** The dot shifter, then the writer, then the fetch
   unit. So a busy writer can make a row late, and nothing can delay the beam.
 - **What does a late row look like?** It's blank for that frame, cursor included.
-- **What becomes of a join or a stroke that would cross the plain span's edge?** The rest of the
-  screen is to keep its joins and strokes, but half a join would break rule 2, and half a stroke
-  rule 8. So all of it goes, and the letters outside are shaped among themselves, as beside the
-  cursor. That can reach along the word: with a span on its first cell, `ssss` is `s`, `ss`, `s`.
 
 ## Rules that must always hold
 1. Where several of my joins match at a letter, clear of the cursor and the plain span, I see the
@@ -34,6 +30,9 @@
 11. A font's memory stays in proportion to what's drawn.
 12. Wherever a cell of the plain span is drawn, I see its plain letter, in its own cell.
 13. If I never set a span, spans have no effect on any frame or report.
+14. A program that adds the package as README.md says can be released, whichever of its calls and
+    writes it uses.
+15. A sheet never takes a word that begins with `//` for a stroke.
 
 ## Other rules that a user would notice
 - The scroll, the cursor and the plain span are read once a frame, at the writer's first pause in the
@@ -56,7 +55,10 @@
   first cell and spends their "one more" cycle on it, as at the cursor. That cell then takes its own.
 - A stroke may be listed and never used, and a form may be one that no row can reach.
 - A stroke's name is taken as it's written, so `␣` there isn't a space. In `Font.new` it may be any
-  text but `-`, and a side with no stroke is `none`.
+  text but `-`, even `//`, and a side with no stroke is `none`.
+- A word that begins with `//` on the `strokes` line, or as a form's left or right stroke, is
+  refused as a comment that needs its own line, before any complaint about the strokes or forms
+  themselves. A `strokes` line that's out of place is refused for that, whatever is on it.
 
 The owner has decided that these stay as they are:
 - The fetch unit doesn't start a row while the one above it is being shaped, even if a buffer and the
@@ -71,3 +73,9 @@ The owner has decided that these stay as they are:
   cells.
 - A program that matches every kind of error, or every kind of write, may need new arms or an `else`
   when a kind is added.
+- A join or a stroke that would cross the plain span's edge goes whole, and the letters outside are
+  shaped as they are beside the cursor, even if they then pair up differently further along the row.
+  With a span on its first cell, `ssss` is `s`, `ss`, `s`.
+- Scrolling, the cursor or the span may make a row late that was on time. The report shows that.
+- A write for later than a frame's start may miss the rows that were already fetched, even in the
+  blank lines, and isn't reported.

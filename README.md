@@ -39,6 +39,10 @@ fn main() {
 
 The second frame has moved two dots to the left, and the cursor has split its second `fi`.
 
+In a sheet, a comment begins with `//` and needs a line of its own, which can be anywhere but inside
+a block. One at the end of another line is refused. No stroke's name may begin with `//` there, but
+a join's may, so `draw //` draws that join.
+
 demo/ has a longer program and two typefaces for Spanish, pampa.txt and the cursive escolar.txt.
 Build it with `stet build demo/main.stet -o tmp/demo`. `tmp/demo` prints five scenes, and
 `tmp/demo tmp/frames` also saves every frame as a PBM picture.
@@ -118,6 +122,13 @@ they are beside the cursor, so a span that cuts a word can change how the rest o
 | `:plain_span(Span { row, column, cells })` | The cells that are drawn plain. There has to be at least one, and they have to fit in the row. `none` clears it. |
 | `:scroll(Scroll { top, down, right })` | The top row, and the dots that are cut off above and to the left. `down` is less than a cell's height, so to scroll further, change `top`. |
 
+**To have a page appear all at once in frame `n`, write all of it for `frame_start(n)`.** Those
+writes land before any of that frame's rows is fetched. A write for a later cycle, even in the blank
+lines, may miss the rows that were already fetched, and that isn't reported. The blank lines need a
+cycle for each letter and each other write, and then time to fetch and shape the top row. If they're
+too short, rows are late, and a scroll, cursor or span that lands once the picture has started waits
+for a later frame.
+
 A cell is up to 32 dots wide. A `Screen` has `columns` and `rows`, and `extra_columns` and
 `extra_rows` to scroll to. Its `line_gap` is 19 and its `blank_lines` 45, unless you give others.
 Each of its numbers, and a cell's height, can be up to 65,535, as long as the whole fits in your
@@ -167,6 +178,7 @@ late would pass them. The second list has what's only tested.
 
   It then has each of your glyphs, and exactly your joins and forms, dot for dot. Its strokes are in
   your order, and no two letters are confused.
+- **The sheet.** It never gives the font, or any form, a stroke whose name begins with `//`.
 - **The start.** Fresh memory is full of spaces and linked in order, with no cursor, span or scroll.
   The space's plain glyph is dark unless the font draws it.
 - **The writes.** A write is refused if it doesn't fit the memory or the font, is in the past or is
@@ -204,20 +216,22 @@ These are only tested:
 - **Timing:** which rows are late, and their reports' `row`, `fetched` and `shaped`; the cycles that a
   stroke or a span takes; in which cycle a write lands; and at which moment the scroll, the cursor
   and the span are read.
-- **The way in:** reading a sheet, and which error a refusal gives.
+- **The way in:** the rest of reading a sheet, and which error a refusal gives.
 - **The way out:** passing each line to `scan`'s closure, collecting them in a `Frame`, its `is_lit`,
   `bitmap` and `pbm`, and the count of pending writes.
+- **Shipping:** that a program which adds the package can be released. Its release proves some of
+  these claims again, which takes about 20 s the first time. The scripts in test/ release five.
 
 Random sessions, with and without forms and spans, both small and at the size of a real typeface on
 80 × 25, are compared with a plain console (tests/model.tests), for every dot and every late row.
 tests/cursive.tests and span.tests have words worked by hand, tests/rules.tests checks the rules on
 whole frames, and tests/limits.tests tries each size at its limit, though not all at once.
 
-The claims are at the top of `Font.new`, `Automaton.new`, `Display.new`, `Display.write`,
-`Display.scan`, `Display.run_pipeline` and `Pipeline.run`, and below the types `Font`, `Display` and
-`Forms`. Their terms are defined there and in src/shapes.stet, strokes.stet, dots.stet, fetches.stet
-and words.stet. The lemmas at the end of shapes.stet and strokes.stet say what follows for a row.
-What's recorded for the claims, such as a frame's lines, is never compiled.
+The claims are at the top of `sheet.parse`, `Font.new`, `Automaton.new`, `Display.new`,
+`Display.write`, `Display.scan`, `Display.run_pipeline` and `Pipeline.run`, and below the types
+`Font`, `Display` and `Forms`. Their terms are defined there and in src/shapes.stet, strokes.stet,
+dots.stet, fetches.stet and words.stet. The lemmas at the end of shapes.stet and strokes.stet say
+what follows for a row. What's recorded for the claims, such as a frame's lines, is never compiled.
 
 The claims are about calls that return, and `next_frame` is proved not to loop forever. Those of
 `scan` are proved with the closure that `next_frame` gives it, and yours can't reach the display. It

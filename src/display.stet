@@ -354,8 +354,14 @@ fn Display.run_free_cycles(edit self, count: Size) {
   end = @now + count
   while @now < end {
     decreases end - @now
+
+    // So far, the beam has stayed on its row.
     invariant old @now <= @now <= end and @pipeline.has_run_from(old @pipeline)
+
+    // No write has been lost or moved.
     invariant @keeps_writes_of(old self)
+
+    // If a write was due, it got the first cycle.
     invariant if old @now < @now and (old self).has_word_due() { old @landed.size < @landed.size }
 
     start = @now

@@ -20,6 +20,7 @@ proof fn longest_is_next_shape(
 
   claim row.shape_end(from) == end and shape == row.shape_at(from)
 
+  // A shape of several cells is one of the font's joins, and may be drawn there.
   prove end == from + 1 or row.join_in(from, end) is not none
 }
 

@@ -1,3 +1,5 @@
+import ./tests/helpers { parsed, reports_of, second_frame, showing }
+
 const sheet_text = """
   cell 3 2
 
@@ -5,6 +7,8 @@ const sheet_text = """
   ##. .#. #####.
   #.. .#. #...#.
   """
+
+const fi_font = parsed(sheet_text)
 
 // A line is 3 cycles for the shifter and a gap of 4. The picture starts at cycle 28 of 56.
 const small = Screen {
@@ -16,23 +20,17 @@ const small = Screen {
   blank_lines: 4,
 }
 
-fn showing(rows: [Str], layout: Screen = small) -> Display {
-  var console = Display.new(parse_font(sheet_text), layout)
-  for row, text in rows { console.write(0, :text(Place { row, column: 0 }, text)) }
-  console
-}
-
 fn next_picture(edit console: Display) -> Text { console.next_frame().bitmap().join(" ") }
 
 test "letters join within a row, and not from one row to the next" {
-  var joined = showing(["fi", "if"])
+  var joined = showing(fi_font, small, ["fi", "if"])
   expect next_picture(edit joined) == "#####. #...#. .#.##. .#.#.."
-  var split = showing(["if", "if"], Screen { ..small, extra_columns: 0 })
+  var split = showing(fi_font, Screen { ..small, extra_columns: 0 }, ["if", "if"])
   expect next_picture(edit split) == ".#.##. .#.#.. .#.##. .#.#.."
 }
 
 test "a join comes apart under the cursor, and closes again when it leaves" {
-  var console = showing(["fi"])
+  var console = showing(fi_font, small, ["fi"])
   console.write(0, :cursor(Place { row: 0, column: 1 }))
   console.write(console.frame_start(1), :cursor(none))
   expect next_picture(edit console) == "##.#.# #..#.# ...... ......"
@@ -40,14 +38,14 @@ test "a join comes apart under the cursor, and closes again when it leaves" {
 }
 
 test "a join that the screen's edge cuts keeps its shape" {
-  var console = showing([" fi", "fi", "i"])
+  var console = showing(fi_font, small, [" fi", "fi", "i"])
   console.write(console.frame_start(1), :scroll(Scroll { down: 1, right: 2 }))
   expect next_picture(edit console) == "...### ...#.. #####. #...#."
   expect next_picture(edit console) == ".#...# ###... ..#... ......"
 }
 
 test "links choose the order of rows, and may end early or form a ring" {
-  var console = showing(["f", "", "i"])
+  var console = showing(fi_font, small, ["f", "", "i"])
   console.write(0, :scroll(Scroll { top: 2 }))
   console.write(console.frame_start(1), :link(2, 0))
   console.write(console.frame_start(2), :link(2, 2))
@@ -57,7 +55,7 @@ test "links choose the order of rows, and may end early or form a ring" {
 }
 
 test "a write during the picture only shows in rows that haven't been fetched" {
-  var console = showing([], Screen { ..small, rows: 3, line_gap: 9 })
+  var console = showing(fi_font, Screen { ..small, rows: 3, line_gap: 9 })
   for row in 0..3 {
     console.write(console.line_start(0, 0), :text(Place { row, column: 0 }, "i"))
   }
@@ -68,7 +66,7 @@ test "a write during the picture only shows in rows that haven't been fetched" {
 }
 
 test "a page for a frame's start appears all at once, unlike one for later in the blank lines" {
-  var console = showing(["f", "f", "f"], Screen { ..small, rows: 3, line_gap: 19 })
+  var console = showing(fi_font, Screen { ..small, rows: 3, line_gap: 19 }, ["f", "f", "f"])
   for row in 0..3 {
     console.write(console.frame_start(1), :text(Place { row, column: 0 }, "i"))
     console.write(console.line_start(2, 0) - 9, :text(Place { row, column: 0 }, "f"))
@@ -84,7 +82,7 @@ test "a page for a frame's start appears all at once, unlike one for later in th
 
 test "however little time such a page has, each of its rows is new, or else blank and reported" {
   layout = Screen { ..small, rows: 3, line_gap: each(0..8), blank_lines: each(1..6) }
-  var console = showing(["fff", "fff", "fff"], layout)
+  var console = showing(fi_font, layout, ["fff", "fff", "fff"])
   while console.pending_writes() > 0 { _ = console.next_frame() }
   for row in 0..3 {
     console.write(console.now, :text(Place { row, column: 0 }, "iii"))
@@ -98,28 +96,28 @@ test "however little time such a page has, each of its rows is new, or else blan
 }
 
 test "a busy writer makes a row late, and the rows below it stay in place" {
-  var console = showing(["f", "f", "f", "i"], Screen { ..small, rows: 4 })
+  var console = showing(fi_font, Screen { ..small, rows: 4 }, ["f", "f", "f", "i"])
   for _ in 0..3 {
     console.write(console.line_start(0, 1), :text(Place { row: 4, column: 0 }, "iii"))
   }
 
   first = console.next_frame()
   expect first.bitmap().join(" ") == "##.... #..... ##.... #..... ...... ...... .#.... .#...."
-  expect first.late_rows.map(late => "{late}")
+  expect reports_of(first)
     == ["frame 0, screen row 2 was late at cycle 56: 2 cells of row 2 were fetched, and 0 shaped"]
 
   expect console.next_frame().late_rows.is_empty() and console.pending_writes() == 0
 }
 
 test "a frame takes its whole time, and then its cycles can't be written to" {
-  var console = showing([])
+  var console = showing(fi_font, small)
   _ = console.next_frame()
   expect console.now == 56 and console.frame_start(1) == 56 and console.line_start(1, 1) == 91
   expect console.write(55, :cursor(none)) fails :in_the_past(55)
 }
 
 test "a frame as a PBM file" {
-  var console = showing(["fi"])
+  var console = showing(fi_font, small, ["fi"])
   lines: List<u8> = [0b111110_00, 0b100010_00, 0, 0]
   expect console.next_frame().pbm() == concat(["P4\n6 4\n", lines])
 }
@@ -135,7 +133,7 @@ test "what goes wrong is said in words that a designer can act on" {
 }
 
 test "scan hands over each line once, from the top of the picture down" {
-  var console = showing(["fi", "if", "ii"])
+  var console = showing(fi_font, small, ["fi", "if", "ii"])
   console.write(0, :scroll(Scroll { down: 1 }))
   var lines = List<(Int, List<u8>)>()
   expect console.scan((y, line) => lines.push((y, copy line))).is_empty()
@@ -143,7 +141,7 @@ test "scan hands over each line once, from the top of the picture down" {
 }
 
 test "frames are numbered from 0, whether or not they're kept" {
-  var console = showing([])
+  var console = showing(fi_font, small)
   expect console.next_frame().number == 0 and console.next_frame().number == 1
   _ = console.scan((_, _) => {})
   expect console.frame_number == 3 and console.next_frame().number == 3
@@ -161,7 +159,7 @@ test "by default, a screen has nothing to scroll to, and a line of 80 columns ta
 }
 
 test "a write is pending until its last letter has landed" {
-  var console = showing(["f", "i"], Screen { ..small, line_gap: 1 })
+  var console = showing(fi_font, Screen { ..small, line_gap: 1 }, ["f", "i"])
   console.write(console.frame_start(1) - 1, :text(Place { row: 0, column: 0 }, "fi"))
   console.write(console.frame_start(2), :cursor(none))
   for pending in [4, 2, 1, 0] {
@@ -213,29 +211,27 @@ test "each mistake has its own message" {
 }
 
 test "a screen with no free cycle refuses writes, since they could never land" {
-  var console = showing([], Screen { ..small, line_gap: 0, blank_lines: 0 })
+  var console = showing(fi_font, Screen { ..small, line_gap: 0, blank_lines: 0 })
   expect console.write(0, :text(Place { row: 0, column: 0 }, "fi")) fails :no_free_cycles
   expect console.pending_writes() == 0 and console.next_frame().late_rows.size == 2
 }
 
 test "a gap of one cycle, or one blank line, is enough for a write to land" {
   (line_gap, blank_lines) = each((1, 0), (0, 1))
-  var console = showing(["fi"], Screen { ..small, line_gap, blank_lines })
+  var console = showing(fi_font, Screen { ..small, line_gap, blank_lines }, ["fi"])
   _ = console.next_frame()
   expect console.pending_writes() == 0
 }
 
 // Fetching row 0 takes 4 of the 8 blank cycles, and shaping it takes the rest.
 test "the fetch unit doesn't start a row until the one above it is shaped" {
-  var console =
-    showing(["fff"], Screen { ..small, columns: 3, extra_columns: 0, line_gap: 0, blank_lines: 2 })
-  _ = console.next_frame()
-  expect console.next_frame().late_rows
+  layout = Screen { ..small, columns: 3, extra_columns: 0, line_gap: 0, blank_lines: 2 }
+  expect second_frame(showing(fi_font, layout, ["fff"])).late_rows
     == [LateRow { frame: 1, screen_row: 1, row: 1, deadline: 40, fetched: 0, shaped: 0 }]
 }
 
 test "no row is fetched before its frame, so with no blank lines the top one is always late" {
-  var console = showing([], Screen { ..small, line_gap: 99, blank_lines: 0 })
+  var console = showing(fi_font, Screen { ..small, line_gap: 99, blank_lines: 0 })
   for _ in 0..3 {
     expect console.next_frame().late_rows.map(late => late.screen_row) == [0]
   }

@@ -1,6 +1,6 @@
 import ./font { Cell, Font, Glyph, Join }
 
-fn font_of(letters: Str, joins: [Str]) -> Font {
+fn joining(letters: Str, joins: [Str]) -> Font {
   glyphs = letters.char_list().map(letter => Glyph { letter, bitmap: ["#"] })
   drawn = joins.map(join => Join { letters: join, bitmap: ["#".repeat(join.size)] })
   Font.new(Cell { width: 1, height: 1 }, glyphs, drawn)
@@ -12,7 +12,7 @@ fn tiles_of(font: Font, text: Str) -> List<Tile> {
 
 // Shapes a row, and returns what its tiles show, with each join in brackets.
 fn shaped(joins: [Str], text: Str, cursor: Size? = none) -> Text {
-  font = font_of("abcdfi", joins)
+  font = joining("abcdfi", joins)
   var names: List<Text> = " abcdfi".char_list().map(letter => "{letter}")
   for join in joins {
     for part, letter in join.char_list() {
@@ -56,7 +56,7 @@ test "the cursor splits a join, and what's left on each side joins again" {
 }
 
 test "the shaper waits for a letter that could make a longer join" {
-  font = font_of("fi", ["ff", "ffi"])
+  font = joining("fi", ["ff", "ffi"])
   automaton = Automaton.new(font)
   var cells = tiles_of(font, "ff "), shaper = Shaper.new(3, none, none)
   for _ in 0..9 { shaper.step(automaton, font.forms, edit cells, 2) }

@@ -1,8 +1,8 @@
-import ligatron { Place, Scroll, Write }
+import ligatron { Display, Place, Scroll, Write }
 import random
 import ./model { Model, Timed }
 import ./samples {
-  any_place, any_screen, any_script, any_span, any_words, any_write, display_of, large_screen,
+  any_place, any_screen, any_script, any_span, any_words, any_write, font_of, large_screen,
   large_typeface, with_any_forms,
 }
 
@@ -11,7 +11,7 @@ fn compare(seed: Int, is_cursive: Bool, has_spans: Bool) -> Int {
   var rng = random.new(seed)
   face = any_script(edit rng, is_cursive)
   screen = any_screen(edit rng)
-  var real = display_of(face, screen), plain = Model.new(face, screen), late_frames = 0
+  var real = Display.new(font_of(face), screen), plain = Model.new(face, screen), late_frames = 0
   for _ in 0..4 {
     // Some writes come in a burst, and some are for the next frame.
     period = real.frame_start(1)
@@ -63,7 +63,9 @@ fn compare_large(seed: Int, is_cursive: Bool, has_spans: Bool) -> List<Size> {
   var face = large_typeface(edit rng)
   if is_cursive { face = with_any_forms(edit rng, face) }
   screen = large_screen(edit rng)
-  var real = display_of(face, screen), plain = Model.new(face, screen), writes = List<Timed>()
+  var real = Display.new(font_of(face), screen)
+  var plain = Model.new(face, screen)
+  var writes = List<Timed>()
   for row in 0..screen.memory_rows() {
     text = any_words(edit rng, face, screen.row_length())
     writes.push(Timed { at: 0, write: :text(Place { row, column: 0 }, text) })

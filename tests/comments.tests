@@ -1,6 +1,7 @@
 // Where a sheet may have a comment.
 
-import ligatron { Cell, Display, Font, Form, Glyph, Place, Screen }
+import ligatron { Cell, Font, Form, Glyph }
+import ./helpers { lines_of }
 
 // `second` is line 2.
 fn sheet_with(second: Str) -> Text {
@@ -22,12 +23,6 @@ fn sheet_with(second: Str) -> Text {
 fn refusal(sheet: Str) -> Text? {
   _ = ligatron.parse_font(sheet) catch e { return "{e}" }
   none
-}
-
-fn drawn(font: Font, text: Str) -> List<Text> {
-  var display = Display.new(font, Screen { columns: text.size, rows: 1 })
-  display.write(0, :text(Place { row: 0, column: 0 }, text))
-  display.next_frame().bitmap()
 }
 
 test "a comment on the strokes line is refused, before any complaint about strokes or forms" {
@@ -54,7 +49,7 @@ test "so is one where a form's stroke should be" {
 
 test "a comment may have the line before or after, and a stroke's name may have // inside it" {
   lines = each("strokes low a//b", "strokes low /", "// high\nstrokes low", "strokes low\n// high")
-  expect drawn(ligatron.parse_font(sheet_with(lines)), "as") == ["....#.", ".####."]
+  expect lines_of(ligatron.parse_font(sheet_with(lines)), "as") == ["....#.", ".####."]
 }
 
 test "a join may be named //, and have forms" {
@@ -72,7 +67,7 @@ test "a join may be named //, and have forms" {
     #
     """
 
-  expect drawn(ligatron.parse_font(sheet), "///") == ["###", ".##"]
+  expect lines_of(ligatron.parse_font(sheet), "///") == ["###", ".##"]
 }
 
 test "a font that's made without a sheet may have a stroke named //" {
@@ -83,5 +78,5 @@ test "a font that's made without a sheet may have a stroke named //" {
   ]
 
   font = Font.new(Cell { width: 1, height: 1 }, glyphs, [], ["//"], forms)
-  expect drawn(font, "aa") == ["##"]
+  expect lines_of(font, "aa") == ["##"]
 }

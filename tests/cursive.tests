@@ -1,6 +1,7 @@
 // A cursive typeface, worked by hand.
 
-import ligatron { Display, FontError, Place, Screen, Scroll }
+import ligatron { FontError, Screen, Scroll }
+import ./helpers { cursor_at, dots, hurried, lines_of, parsed, reports_of, second_frame, showing }
 
 const sheet = """
   cell 3 2
@@ -39,88 +40,72 @@ const sheet = """
                 .##
   """
 
+const font = parsed(sheet)
+
 fn with_strokes(names: Str) -> Text { sheet.replace("strokes low high", "strokes {names}") }
 
 fn with_block(heading: Str, line: Str = "...") -> Text { "{sheet}\n\n{heading}\n{line}\n{line}" }
 
-fn showing(rows: [Str], screen: Screen, font: Str = sheet) -> Display {
-  var display = Display.new(ligatron.parse_font(font), screen)
-  for row, text in rows { display.write(0, :text(Place { row, column: 0 }, text)) }
-  display
-}
-
-fn lines_of(text: Str, cursor: Int? = none, font: Str = sheet) -> List<Text> {
-  var display = showing([text], Screen { columns: text.size, rows: 1 }, font)
-  if cursor is some(column) { display.write(0, :cursor(Place { row: 0, column })) }
-  display.next_frame().bitmap()
-}
-
-// Two lines, which have a space between shapes so that they can be checked against the sheet.
-fn dots(upper: Str, lower: Str) -> List<Text> { [upper.replace(" ", ""), lower.replace(" ", "")] }
-
 test "a stroke runs through a whole word" {
-  expect lines_of("asosa") == ["....#..####....", ".######...####."]
+  expect lines_of(font, "asosa") == ["....#..####....", ".######...####."]
 }
 
 test "a word breaks where a form is missing" {
-  expect lines_of("oas") == dots(".## #.. .#.", "... .#. .#.")
-  expect lines_of("oo") == dots(".#. .#.", "... ...")
-  expect lines_of("a a") == dots("... ... ...", ".#. ... .#.")
+  expect lines_of(font, "oas") == dots(".## #.. .#.", "... .#. .#.")
+  expect lines_of(font, "oo") == dots(".#. .#.", "... ...")
+  expect lines_of(font, "a a") == dots("... ... ...", ".#. ... .#.")
 }
 
 test "the first listed stroke that fits wins, whatever follows" {
-  expect lines_of("sas") == dots(".#. ... .#.", ".## ### ##.")
-  expect lines_of("sas", font: with_strokes("high low")) == dots(".## #.. .#.", ".#. .#. .#.")
+  expect lines_of(font, "sas") == dots(".#. ... .#.", ".## ### ##.")
+  expect lines_of(parsed(with_strokes("high low")), "sas") == dots(".## #.. .#.", ".#. .#. .#.")
 }
 
 test "a join takes strokes as one shape, and wins even if it has no forms" {
-  expect lines_of("assa") == dots("... .####. ...", ".## ###### ##.")
-  expect lines_of("ossa") == dots(".#. .####. ...", "... .##### ##.")
-  expect lines_of("saas") == dots(".#. ...... .#.", ".#. .####. .#.")
+  expect lines_of(font, "assa") == dots("... .####. ...", ".## ###### ##.")
+  expect lines_of(font, "ossa") == dots(".#. .####. ...", "... .##### ##.")
+  expect lines_of(font, "saas") == dots(".#. ...... .#.", ".#. .####. .#.")
 }
 
 test "no stroke enters or leaves the cursor's cell" {
-  expect lines_of("asosa", 2) == ["....#.#.#.#....", ".####.###.####."]
-  expect lines_of("assa", 1) == dots("... #.# .#. ...", ".#. #.# .## ##.")
+  expect lines_of(font, "asosa", [cursor_at(2)]) == ["....#.#.#.#....", ".####.###.####."]
+  expect lines_of(font, "assa", [cursor_at(1)]) == dots("... #.# .#. ...", ".#. #.# .## ##.")
 }
 
 test "no stroke passes from one row to the next" {
-  var display = showing(["as", "as"], Screen { columns: 2, rows: 2 })
+  var display = showing(font, Screen { columns: 2, rows: 2 }, ["as", "as"])
   expect display.next_frame().bitmap() == ["....#.", ".####.", "....#.", ".####."]
 }
 
 test "a stroke crosses the screen's edge, unless the cursor is just beyond it" {
-  var display = showing(["asosa"], Screen { columns: 2, rows: 1, extra_columns: 3 })
+  var display = showing(font, Screen { columns: 2, rows: 1, extra_columns: 3 }, ["asosa"])
   display.write(0, :scroll(Scroll { right: 3 }))
   expect display.next_frame().bitmap() == [".#..##", "####.."]
-  display.write(display.now, :cursor(Place { row: 0, column: 3 }))
+  display.write(display.now, cursor_at(3))
   expect display.next_frame().bitmap() == [".#..#.", "####.."]
 }
 
 test "a space takes strokes like any letter, even where nothing was written" {
-  var display = showing(["a"], Screen { columns: 3, rows: 1 }, with_block("form low - ␣", "#.."))
-  expect display.next_frame().bitmap() == dots("... #.. ...", ".## #.. ...")
-}
-
-fn second_frame(line_gap: ligatron.Count, font: Str = sheet) -> ligatron.Frame {
-  var display = showing(["asosa"], Screen { columns: 5, rows: 1, line_gap, blank_lines: 1 }, font)
-  _ = display.next_frame()
-  display.next_frame()
+  open_ended = parsed(with_block("form low - ␣", "#.."))
+  expect lines_of(open_ended, "a", screen: Screen { columns: 3, rows: 1 })
+    == dots("... #.. ...", ".## #.. ...")
 }
 
 test "each stroke takes a cycle, and the shape that it enters isn't shaped until then" {
-  expect second_frame(9).bitmap() == ["....#..####....", ".######...####."]
-  expect second_frame(9).late_rows.is_empty()
+  in_time = second_frame(showing(font, hurried(5, line_gap: 9), ["asosa"]))
+  expect in_time.bitmap() == ["....#..####....", ".######...####."]
+  expect in_time.late_rows.is_empty()
 
-  expect second_frame(8).bitmap() == List.filled(2, ".".repeat(15))
-  expect second_frame(8).late_rows.map(late => "{late}")
+  too_late = second_frame(showing(font, hurried(5, line_gap: 8), ["asosa"]))
+  expect too_late.bitmap() == List.filled(2, ".".repeat(15))
+  expect reports_of(too_late)
     == ["frame 1, screen row 0 was late at cycle 56: 5 cells of row 0 were fetched, and 4 shaped"]
 }
 
-test "with no forms, the same word takes no longer than it did" {
-  plain = sheet.cut_text("form").0.replace("strokes low high", "")
-  expect second_frame(5, plain).late_rows.is_empty()
-  expect second_frame(4, plain).late_rows.size == 1
+test "with no forms, the same word takes four cycles fewer, one for each stroke" {
+  plain = parsed(sheet.cut_text("form").0.replace("strokes low high", ""))
+  expect second_frame(showing(plain, hurried(5, line_gap: 5), ["asosa"])).late_rows.is_empty()
+  expect second_frame(showing(plain, hurried(5, line_gap: 4), ["asosa"])).late_rows.size == 1
 }
 
 test "each mistake, alone, refuses the sheet" {

@@ -2,13 +2,9 @@
 // at a time, since memory takes 4 bytes a cell.
 
 import ligatron { Cell, Display, Font, Form, Glyph, Join, LateRow, Place, Screen, Scroll, Span }
+import ./helpers { spelled }
 
 const most = 0xffff
-
-// Dots that spell a number.
-fn spelled(number: Int, width: Int) -> Text {
-  number.to_radix(2, width).replace("1", "#").replace("0", ".")
-}
 
 fn small_font() -> Font { ligatron.parse_font("cell 3 1\ndraw f i fi\n##. .#. #.##.#") }
 
@@ -86,7 +82,7 @@ test "each of 30,000 joins shows its own tiles, of which there are 150,000" {
   glyphs = "0123456789".char_list().map(letter => Glyph { letter, bitmap: ["#".repeat(18)] })
   joins = List.filled_by(30_000, n => Join {
     letters: n.zero_pad(5),
-    bitmap: [List.filled_by(5, part => spelled(5 * n + part, 18)).join("")],
+    bitmap: [spelled(5 * n, 18, cells: 5)],
   })
 
   font = Font.new(Cell { width: 18, height: 1 }, glyphs, joins)

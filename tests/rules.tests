@@ -1,9 +1,10 @@
 // The rules in NOTES.md, as the designer would check them: by looking at frames.
 
-import ligatron { Cell, Display, Form, Glyph, Join, Place, Screen, Scroll }
+import ligatron { Cell, Form, Glyph, Join, Place, Screen, Scroll }
 import random { Rng }
+import ./helpers { lines_of, showing, spelled }
 import ./model { Typeface }
-import ./samples { any_place, any_screen, any_script, any_span, any_text, display_of }
+import ./samples { any_place, any_screen, any_script, any_span, any_text, font_of }
 
 // The same screen, with so much time that no row can be late.
 fn unhurried(screen: Screen) -> Screen { Screen { ..screen, line_gap: 60, blank_lines: 4 } }
@@ -17,12 +18,6 @@ fn any_page(edit rng: Rng, screen: Screen) -> List<Text> {
   List.filled_by(screen.memory_rows(), _ => any_text(edit rng, screen.row_length()))
 }
 
-fn showing(face: Typeface, screen: Screen, page: [Text]) -> Display {
-  var display = display_of(face, screen)
-  for row, text in page { display.write(0, :text(Place { row, column: 0 }, text)) }
-  display
-}
-
 // Dots outside the bitmap are dark.
 fn crop(bitmap: [Text], left: Int, top: Int, width: Int, height: Int) -> List<Text> {
   List.filled_by(height, y => {
@@ -34,17 +29,12 @@ fn inverted(bitmap: [Text]) -> List<Text> {
   bitmap.map(line => line.replace("#", "o").replace(".", "#").replace("o", "."))
 }
 
-// A shape's dots spell its number and the number of each of its cells, so no two cells look alike.
-fn numbered(shape: Int, cells: Int) -> List<Text> {
-  parts = List.filled_by(cells, part => (shape * 4 + part).to_radix(2, 6))
-  [parts.join("").replace("1", "#").replace("0", ".")]
-}
-
+// Each cell's dots spell a number of its own, so no two cells look alike.
 test "every small row gets its longest joins, with every set of joins and every cursor" {
   set_time_limit(120s)
   glyphs = [
-    Glyph { letter: 'a', bitmap: numbered(1, 1) },
-    Glyph { letter: 'b', bitmap: numbered(2, 1) },
+    Glyph { letter: 'a', bitmap: [spelled(4, 6)] },
+    Glyph { letter: 'b', bitmap: [spelled(8, 6)] },
   ]
   names: List<Text> = ["aa", "ab", "ba", "aab", "bab", "abab"]
   page = List.filled_by(32, n => n.to_radix(2, 5).replace("0", "a").replace("1", "b"))
@@ -52,11 +42,11 @@ test "every small row gets its longest joins, with every set of joins and every 
     var face = Typeface { cell: Cell { width: 6, height: 1 }, glyphs, joins: [] }
     for n, letters in names {
       if (chosen >> n) & 1 == 1 {
-        face.joins.push(Join { letters, bitmap: numbered(3 + n, letters.size) })
+        face.joins.push(Join { letters, bitmap: [spelled(4 * (3 + n), 6, letters.size)] })
       }
     }
 
-    var display = display_of(face, unhurried(Screen { columns: 5, rows: 1 }))
+    var display = showing(font_of(face), unhurried(Screen { columns: 5, rows: 1 }))
     for text in page {
       display.write(display.now, :text(Place { row: 0, column: 0 }, text))
       for column in 0..=5 {
@@ -75,9 +65,9 @@ test "each row looks just as it would if it were alone" (seed: u32) {
   face = any_script(edit rng, each(false, true))
   screen = whole(any_screen(edit rng))
   page = any_page(edit rng, screen)
-  var together = showing(face, screen, page), apart = List<Text>()
+  var together = showing(font_of(face), screen, page), apart = List<Text>()
   for text in page {
-    var alone = showing(face, Screen { ..screen, rows: 1 }, [text])
+    var alone = showing(font_of(face), Screen { ..screen, rows: 1 }, [text])
     apart.append(alone.next_frame().bitmap())
   }
 
@@ -86,7 +76,7 @@ test "each row looks just as it would if it were alone" (seed: u32) {
 
 // The same typeface, redrawn so that each cell spells its shape, its place in that shape, and that
 // form's strokes: 4 dots for the shape, then 2 each for the place, the left and the right.
-fn labeled(face: Typeface) -> Typeface {
+fn with_labels(face: Typeface) -> Typeface {
   var names = face.glyphs.map(glyph => "{glyph.letter}") + face.joins.map(join => join.letters)
   names.push_unique(" ")
   var redrawn = Typeface {
@@ -99,11 +89,9 @@ fn labeled(face: Typeface) -> Typeface {
   for form in names.map(letters => Form { letters, bitmap: [] }) + face.forms {
     shape = names.find(form.letters) else panic("every form has a shape")
     sides = 4 * label_of(face, form.left) + label_of(face, form.right)
-    parts = List.filled_by(
-      form.letters.char_count(),
-      part => (64 * shape + 16 * part + sides).to_radix(2, 10),
-    )
-    bitmap: List<Text> = [parts.join("").replace("1", "#").replace("0", ".")]
+    cells = form.letters.char_count()
+    parts = List.filled_by(cells, part => spelled(64 * shape + 16 * part + sides, 10))
+    bitmap: List<Text> = [parts.join("")]
     if sides != 0 {
       redrawn.forms.push(Form { ..form, bitmap })
     } else if form.letters.char_list() is [letter] {
@@ -123,12 +111,12 @@ fn label_of(face: Typeface, side: Text?) -> Int {
 
 test "no stroke dangles, and forms change nothing but the strokes" (seed: u32) {
   var rng = random.new(seed)
-  face = labeled(any_script(edit rng, true))
+  face = with_labels(any_script(edit rng, true))
   screen = whole(any_screen(edit rng))
   page = any_page(edit rng, screen)
   cursor = any_place(edit rng, screen)
-  var cursive = showing(face, screen, page)
-  var plain = showing(Typeface { ..face, forms: [] }, screen, page)
+  var cursive = showing(font_of(face), screen, page)
+  var plain = showing(font_of(Typeface { ..face, forms: [] }), screen, page)
   cursive.write(0, :cursor(cursor))
   plain.write(0, :cursor(cursor))
   if each(false, true) {
@@ -162,8 +150,8 @@ test "the cursor's cell always shows its own letter, inverted" (seed: u32) {
   Cell { width, height } = face.cell
   screen = whole(any_screen(edit rng))
   page = any_page(edit rng, screen)
-  var joined = showing(face, screen, page)
-  var plain = showing(Typeface { ..face, joins: [], forms: [] }, screen, page)
+  var joined = showing(font_of(face), screen, page)
+  var plain = showing(font_of(Typeface { ..face, joins: [], forms: [] }), screen, page)
   letters = plain.next_frame().bitmap()
   for row in 0..screen.rows {
     for column in 0..screen.columns {
@@ -174,14 +162,6 @@ test "the cursor's cell always shows its own letter, inverted" (seed: u32) {
   }
 }
 
-// How some letters look as a whole row.
-fn drawn_alone(face: Typeface, letters: [Char]) -> List<Text> {
-  if letters.is_empty() { return List.filled(face.cell.height, "") }
-  text = letters.map(letter => "{letter}").join("")
-  var display = showing(face, unhurried(Screen { columns: letters.size, rows: 1 }), [text])
-  display.next_frame().bitmap()
-}
-
 test "a span shows plain letters, each side looks as it would alone, and no other row changes" (
   seed: u32,
 ) {
@@ -189,15 +169,17 @@ test "a span shows plain letters, each side looks as it would alone, and no othe
   face = any_script(edit rng, each(false, true))
   screen = whole(any_screen(edit rng))
   page = any_page(edit rng, screen)
-  var display = showing(face, screen, page)
+  font = font_of(face)
+  plain = font_of(Typeface { ..face, joins: [], forms: [] })
+  var display = showing(font, screen, page)
   unmarked = display.next_frame().bitmap()
   for _ in 0..8 {
     span = any_span(edit rng, screen)
-    letters = page[span.row].char_list()
+    letters = page[span.row].char_list().map(letter => "{letter}")
     end = span.column + span.cells
-    before = drawn_alone(face, letters[..span.column])
-    within = drawn_alone(Typeface { ..face, joins: [], forms: [] }, letters[span.column..end])
-    after = drawn_alone(face, letters[end..])
+    before = lines_of(font, letters[..span.column].join(""))
+    within = lines_of(plain, letters[span.column..end].join(""))
+    after = lines_of(font, letters[end..].join(""))
 
     var expected = copy unmarked
     for y in 0..face.cell.height {
@@ -218,7 +200,8 @@ test "a scrolled screen is a window on one unchanging picture" (seed: u32) {
   screen = unhurried(any_screen(edit rng))
   page = any_page(edit rng, screen)
   cursor = any_place(edit rng, screen)
-  var all = showing(face, whole(screen), page), window = showing(face, screen, page)
+  var all = showing(font_of(face), whole(screen), page)
+  var window = showing(font_of(face), screen, page)
   all.write(0, :cursor(cursor))
   window.write(0, :cursor(cursor))
   if each(false, true) {
@@ -242,7 +225,8 @@ test "however busy the writer is, a row is either right, or blank and reported" 
   screen = Screen { ..any_screen(edit rng), line_gap: rng.between(1, 12) }
   page = any_page(edit rng, screen)
   scroll = Scroll { down: rng.below(face.cell.height) }
-  var calm = showing(face, unhurried(screen), page), busy = showing(face, screen, page)
+  var calm = showing(font_of(face), unhurried(screen), page)
+  var busy = showing(font_of(face), screen, page)
   calm.write(0, :scroll(scroll))
   busy.write(0, :scroll(scroll))
   while busy.pending_writes() > 0 { _ = busy.next_frame() }

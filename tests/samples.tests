@@ -1,7 +1,7 @@
 // Random fonts, screens and writes. The small ones have few letters, so joins match and overlap
 // often. The large ones are of the size of a real typeface and terminal.
 
-import ligatron { Cell, Display, Font, Form, Glyph, Join, Place, Screen, Scroll, Span, Write }
+import ligatron { Cell, Font, Form, Glyph, Join, Place, Screen, Scroll, Span, Write }
 import random { Rng }
 import ./model { Typeface }
 
@@ -177,6 +177,6 @@ pub fn any_write(edit rng: Rng, screen: Screen, cell: Cell) -> Write {
   }
 }
 
-pub fn display_of(face: Typeface, screen: Screen) -> Display {
-  Display.new(Font.new(face.cell, face.glyphs, face.joins, face.strokes, face.forms), screen)
+pub fn font_of(face: Typeface) -> Font {
+  Font.new(face.cell, face.glyphs, face.joins, face.strokes, face.forms)
 }

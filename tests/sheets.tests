@@ -1,7 +1,7 @@
-import ligatron { Cell, Font, Glyph, Join, SheetError }
+import ligatron { Cell, Glyph, Join, SheetError }
 import random
 import ./model { Typeface }
-import ./samples { any_script, large_typeface, with_any_forms }
+import ./samples { any_script, font_of, large_typeface, with_any_forms }
 
 // Draws a typeface with `across` bitmaps side by side.
 fn sheet_of(face: Typeface, across: Int) -> Text {
@@ -31,8 +31,7 @@ fn blocks_of(heading: Str, shapes: [Join], across: Int) -> Text {
 }
 
 fn reads_back(face: Typeface, across: Int) -> Bool {
-  ligatron.parse_font(sheet_of(face, across))
-    == Font.new(face.cell, face.glyphs, face.joins, face.strokes, face.forms)
+  ligatron.parse_font(sheet_of(face, across)) == font_of(face)
 }
 
 test "a small typeface that's drawn on a sheet reads back the same" (seed: u32) {

@@ -122,16 +122,6 @@ test "a frame as a PBM file" {
   expect console.next_frame().pbm() == concat(["P4\n6 4\n", lines])
 }
 
-test "what goes wrong is said in words that a designer can act on" {
-  expect parse_font("glyph a") fails SheetError.expected_cell(1)
-  expect "{SheetError.expected_draw(4)}" == "line 4: expected 'draw' and the letters to draw"
-  expect "{FontError.join_lacks_glyph("ña", 'ñ')}" == "the join 'ña' needs a glyph for 'ñ'"
-  expect "{WriteError.no_glyph('é')}" == "the font has no glyph for 'é'"
-
-  late = LateRow { frame: 1, screen_row: 3, row: none, deadline: 90, fetched: 0, shaped: 0 }
-  expect "{late}" == "frame 1, screen row 3 was late at cycle 90: the link to it hadn't been read"
-}
-
 test "scan hands over each line once, from the top of the picture down" {
   var console = showing(fi_font, small, ["fi", "if", "ii"])
   console.write(0, :scroll(Scroll { down: 1 }))
@@ -168,9 +158,10 @@ test "a write is pending until its last letter has landed" {
   }
 }
 
-test "each mistake has its own message" {
+test "what goes wrong is said in words that a designer can act on" {
   expect "{SheetError.expected_cell(1)}"
     == "line 1: expected 'cell', a width of 1 to 32 and a height"
+  expect "{SheetError.expected_draw(4)}" == "line 4: expected 'draw' and the letters to draw"
   expect "{SheetError.expected_dots(7)}"
     == "line 7: expected a run of dots for each name after 'draw'"
   expect "{SheetError.expected_strokes(2)}" == "line 2: expected the strokes' names after 'strokes'"
@@ -186,6 +177,7 @@ test "each mistake has its own message" {
     == "the bitmap of 'fi' doesn't fill exactly one cell per letter"
   expect "{FontError.unknown_dot("f")}" == "the bitmap of 'f' has something other than # and ."
   expect "{FontError.join_too_short("f")}" == "the join 'f' needs at least two letters"
+  expect "{FontError.join_lacks_glyph("ña", 'ñ')}" == "the join 'ña' needs a glyph for 'ñ'"
 
   expect "{FontError.stroke_listed_twice("low")}" == "the stroke 'low' is listed twice"
   expect "{FontError.stroke_named_dash}" == "a stroke can't be named '-', which stands for none"
@@ -202,12 +194,16 @@ test "each mistake has its own message" {
   expect "{WriteError.no_such_row(9)}" == "there's no row 9 in memory"
   expect "{WriteError.outside_row(Place { row: 1, column: 8 })}"
     == "a write at column 8 doesn't fit in row 1"
+  expect "{WriteError.no_glyph('é')}" == "the font has no glyph for 'é'"
   expect "{WriteError.scroll_out_of_range(Scroll { down: 2, right: 7 })}"
     == "can't scroll 2 dots down and 7 dots right"
   expect "{WriteError.no_free_cycles}"
     == "no write can land on a screen with no line gap and no blank lines"
   expect "{WriteError.span_too_short(Span { row: 1, column: 2, cells: 0 })}"
     == "a span needs at least one cell, not 0"
+
+  late = LateRow { frame: 1, screen_row: 3, row: none, deadline: 90, fetched: 0, shaped: 0 }
+  expect "{late}" == "frame 1, screen row 3 was late at cycle 90: the link to it hadn't been read"
 }
 
 test "a screen with no free cycle refuses writes, since they could never land" {

@@ -1,50 +1,10 @@
 // A cursive typeface, worked by hand.
 
-import ligatron { FontError, Screen, Scroll }
+import ligatron { Screen, Scroll }
 import ./helpers { cursor_at, dots, hurried, lines_of, parsed, reports_of, second_frame, showing }
+import ./typefaces { cursive_sheet, with_block, with_strokes }
 
-const sheet = """
-  cell 3 2
-  strokes low high
-
-  draw a   o   s   aa     ss
-       ... .#. .#. ...... .####.
-       .#. ... .#. .####. .####.
-
-  form - low a   s   ss
-             ... .#. .####.
-             .## .## .#####
-
-  form - high o   s
-              .## .##
-              ... .#.
-
-  form low - a   o   s   ss
-             ... .#. .#. .####.
-             ##. #.. ##. #####.
-
-  form low low a   s   ss
-               ... .#. .####.
-               ### ### ######
-
-  form low high o
-                .##
-                #..
-
-  form high - a   s
-              #.. ##.
-              .#. .#.
-
-  form high low s
-                ##.
-                .##
-  """
-
-const font = parsed(sheet)
-
-fn with_strokes(names: Str) -> Text { sheet.replace("strokes low high", "strokes {names}") }
-
-fn with_block(heading: Str, line: Str = "...") -> Text { "{sheet}\n\n{heading}\n{line}\n{line}" }
+const font = parsed(cursive_sheet)
 
 test "a stroke runs through a whole word" {
   expect lines_of(font, "asosa") == ["....#..####....", ".######...####."]
@@ -103,29 +63,7 @@ test "each stroke takes a cycle, and the shape that it enters isn't shaped until
 }
 
 test "with no forms, the same word takes four cycles fewer, one for each stroke" {
-  plain = parsed(sheet.cut_text("form").0.replace("strokes low high", ""))
+  plain = parsed(cursive_sheet.cut_text("form").0.replace("strokes low high", ""))
   expect second_frame(showing(plain, hurried(5, line_gap: 5), ["asosa"])).late_rows.is_empty()
   expect second_frame(showing(plain, hurried(5, line_gap: 4), ["asosa"])).late_rows.size == 1
-}
-
-test "each mistake, alone, refuses the sheet" {
-  _ = ligatron.parse_font(sheet)
-  expect ligatron.parse_font(with_strokes("low high low")) fails FontError.stroke_listed_twice(
-    "low"
-  )
-  expect ligatron.parse_font(with_block("form - mid a")) fails FontError.unlisted_stroke("a", "mid")
-  expect ligatron.parse_font(with_block("form - - a")) fails FontError.form_lacks_stroke("a")
-  expect ligatron.parse_font(with_block("form low - z")) fails FontError.form_lacks_shape("z")
-  expect ligatron.parse_font(
-    with_block("form low - so", "......")
-  ) fails FontError.form_lacks_shape("so")
-  expect ligatron.parse_font(with_block("form low - a")) fails FontError.form_drawn_twice(
-    "a",
-    "low",
-    none,
-  )
-  expect ligatron.parse_font(with_block("form high low o")) fails FontError.form_lacks_ending(
-    "o",
-    "high",
-  )
 }

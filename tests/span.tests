@@ -4,25 +4,9 @@ import ligatron { Place, Screen, Scroll, Span, Write }
 import ./helpers {
   cursor_at, dots, hurried, lines_of, parsed, reports_of, second_frame, showing, twice,
 }
+import ./typefaces { small_sheet }
 
-const sheet = """
-  cell 3 2
-  strokes low
-
-  draw a   s   ss
-       ... .#. .####.
-       .#. .#. .####.
-
-  form - low a   s
-             ... .#.
-             .## .##
-
-  form low - a   s
-             ... .#.
-             ##. ##.
-  """
-
-const font = parsed(sheet)
+const font = parsed(small_sheet)
 const one_row = Screen { columns: 5, rows: 1 }
 
 fn span(column: Int, cells: Int, row: Int = 0) -> Write { :plain_span(Span { row, column, cells }) }

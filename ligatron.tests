@@ -1,4 +1,5 @@
-import ./tests/helpers { parsed, reports_of, second_frame, showing }
+import ./tests/helpers { cursor_at, hurried, parsed, reports_of, second_frame, showing, twice }
+import ./tests/typefaces { small_sheet }
 
 const sheet_text = """
   cell 3 2
@@ -9,6 +10,7 @@ const sheet_text = """
   """
 
 const fi_font = parsed(sheet_text)
+const small_font = parsed(small_sheet)
 
 // A line is 3 cycles for the shifter and a gap of 4. The picture starts at cycle 28 of 56.
 const small = Screen {
@@ -52,6 +54,20 @@ test "links choose the order of rows, and may end early or form a ring" {
   expect next_picture(edit console) == ".#.... .#.... ...... ......"
   expect next_picture(edit console) == ".#.... .#.... ##.... #....."
   expect next_picture(edit console) == ".#.... .#.... .#.... .#...."
+}
+
+test "a row that's shown twice shows its cursor twice" {
+  layout = Screen { columns: 2, rows: 2 }
+  var console = showing(small_font, layout, ["ss"], [:link(0, 0), cursor_at(1)])
+  expect console.next_frame().bitmap() == List.filled(4, ".#.#.#")
+}
+
+test "letters aren't normalized" {
+  var console = showing(parsed("cell 1 1\ndraw \u{f1} n\n# ."), Screen { columns: 2, rows: 1 })
+  first = Place { row: 0, column: 0 }
+  expect console.write(0, :text(first, "n\u{303}")) fails :no_glyph('\u{303}')
+  console.write(0, :text(first, "\u{f1}n"))
+  expect console.next_frame().bitmap() == ["#."]
 }
 
 test "a write during the picture only shows in rows that haven't been fetched" {
@@ -107,6 +123,27 @@ test "a busy writer makes a row late, and the rows below it stay in place" {
     == ["frame 0, screen row 2 was late at cycle 56: 2 cells of row 2 were fetched, and 0 shaped"]
 
   expect console.next_frame().late_rows.is_empty() and console.pending_writes() == 0
+}
+
+test "the cursor can make a row late" {
+  var console = showing(small_font, hurried(6, line_gap: 3), ["ssassa"])
+  in_time = second_frame(console)
+  expect in_time.bitmap() == [".####.....####....", ".####..#..####..#."]
+  expect in_time.late_rows.is_empty()
+
+  console.write(0, cursor_at(0))
+  too_late = second_frame(console)
+  expect too_late.bitmap() == twice(".".repeat(18))
+  expect reports_of(too_late)
+    == ["frame 1, screen row 0 was late at cycle 40: 6 cells of row 0 were fetched, and 5 shaped"]
+}
+
+test "a row past the last link can be late" {
+  layout = Screen { columns: 2, rows: 3, line_gap: 0, blank_lines: 1 }
+  frame = second_frame(showing(small_font, layout, writes: [:link(1, none)]))
+  expect frame.late_rows.map(late => late.deadline) == [24, 30, 36]
+  expect reports_of(frame)[2]
+    == "frame 1, screen row 2 was late at cycle 36: the link to it hadn't been read"
 }
 
 test "a frame takes its whole time, and then its cycles can't be written to" {
@@ -204,6 +241,33 @@ test "what goes wrong is said in words that a designer can act on" {
 
   late = LateRow { frame: 1, screen_row: 3, row: none, deadline: 90, fetched: 0, shaped: 0 }
   expect "{late}" == "frame 1, screen row 3 was late at cycle 90: the link to it hadn't been read"
+}
+
+fn refusal_of_write(at: Int, write: Write) -> Text? {
+  var console = showing(small_font, Screen { columns: 5, rows: 1 })
+  console.write(at, write) catch e { return "{e}" }
+  none
+}
+
+test "a write with several mistakes is refused for the first" {
+  nowhere = Place { row: 9, column: 5 }
+  expect refusal_of_write(-1, :text(nowhere, "z")) == "cycle -1 has already passed"
+  expect refusal_of_write(0, :text(nowhere, "z")) == "there's no row 9 in memory"
+  expect refusal_of_write(0, :text(Place { row: 0, column: 5 }, "z"))
+    == "a write at column 5 doesn't fit in row 0"
+  expect refusal_of_write(0, :text(Place { row: 0, column: 0 }, "z"))
+    == "the font has no glyph for 'z'"
+  expect refusal_of_write(0, :plain_span(Span { row: 9, column: 0, cells: 0 }))
+    == "a span needs at least one cell, not 0"
+  expect refusal_of_write(0, :scroll(Scroll { top: 9, down: 9 })) == "there's no row 9 in memory"
+}
+
+test "an empty text may start just past its row's last cell, and is never pending" {
+  var console = showing(small_font, Screen { columns: 5, rows: 1 })
+  console.write(999_999, :text(Place { row: 0, column: 5 }, ""))
+  expect console.pending_writes() == 0
+  expect refusal_of_write(999_999, :text(Place { row: 0, column: 6 }, ""))
+    == "a write at column 6 doesn't fit in row 0"
 }
 
 test "a screen with no free cycle refuses writes, since they could never land" {

@@ -123,6 +123,15 @@ test "each mistake, alone, refuses a cursive sheet" {
   expect parse_font(with_block("form high low o")) fails FontError.form_lacks_ending("o", "high")
 }
 
+test "of several mistakes, the glyphs' come first, and then the joins', strokes' and forms'" {
+  top = "cell 1 1\nstrokes low low\nform - - a\n#\n"
+  expect refusal(top + "draw ab a a\n## # #") == "'a' is drawn twice"
+  expect refusal(top + "draw ab a\n## #") == "the join 'ab' needs a glyph for 'b'"
+  expect refusal(top + "draw a\n#") == "the stroke 'low' is listed twice"
+  expect refusal(top.replace("low low", "low") + "draw a\n#")
+    == "a form of 'a' needs a stroke on at least one side"
+}
+
 // `second` is line 2.
 fn sheet_with(second: Str) -> Text {
   """

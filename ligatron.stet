@@ -5,20 +5,22 @@ pub module
 
 import ./src/display
 import ./src/font
+import ./src/font_error
 import ./src/frame
 import ./src/screen
 import ./src/sheet
+import ./src/typeface
 import ./src/writer
 
 // The typeface.
 pub type Font = font.Font
-pub type Cell = font.Cell
-pub type CellWidth = font.CellWidth
-pub type CellHeight = font.CellHeight
-pub type Glyph = font.Glyph
-pub type Join = font.Join
-pub type Form = font.Form
-pub type FontError = font.FontError
+pub type Cell = typeface.Cell
+pub type CellWidth = typeface.CellWidth
+pub type CellHeight = typeface.CellHeight
+pub type Glyph = typeface.Glyph
+pub type Join = typeface.Join
+pub type Form = typeface.Form
+pub type FontError = font_error.FontError
 pub type SheetError = sheet.SheetError
 
 // The console.

@@ -1,4 +1,4 @@
-import ./font { Cell, Glyph, Join }
+import ./typeface { Cell, Glyph, Join }
 
 fn ideograph(n: Int) -> Char { Char.of(u32(0x4e00 + n)) else panic("these are all letters") }
 

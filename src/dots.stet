@@ -1,9 +1,10 @@
 // Where each dot is in a tile, a row and a packed line. Claims use these definitions, which are
 // never compiled.
 
-import ./font { CellWidth, Font }
+import ./font { Font }
 import ./shapes { Lettering }
 import ./strokes { shown_tile }
+import ./typeface { CellWidth }
 
 // Whether a line of a tile is lit, x dots from its left.
 pub spec fn is_inked(slice: u32, width: Int, x: Int) -> Bool { has_bit(slice, width - 1 - x) }

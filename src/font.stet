@@ -1,28 +1,18 @@
-// A typeface: a bitmap for each letter, a wider one for each join, and any forms of those.
+// A typeface that has been checked, in the tables that the console reads.
 //
 // Every bitmap is cut into tiles of one cell each, so the rest of the console never needs to know
 // whether a cell shows a letter or a part of a join.
 
 part proofs/font
 
+import ./acceptance {
+  are_good_forms, are_good_glyphs, are_good_joins, are_good_strokes, has_ending, has_letter,
+  have_endings, is_bitmap, is_form_of, is_good_form, is_listed, is_shape,
+}
 import ./dots { fit_cells, is_inked }
+import ./font_error { FontError }
 import ./forms { FormKey, Forms, Stroke }
-
-// A line of one tile has to fit the dot shifter's 32-bit input.
-pub type CellWidth = Int where 1 <= it <= 32
-pub type CellHeight = Int where 1 <= it <= 0xffff
-
-// The size of a character cell, in dots.
-pub data Cell { width: CellWidth, height: CellHeight }
-
-// A bitmap has a text for each line of dots, with # for a lit dot and . for a dark one.
-pub data Glyph { letter: Char, bitmap: List<Text> }
-
-// A rule that draws two or more neighbors as one shape, which is as wide as all of their cells.
-pub data Join { letters: Text, bitmap: List<Text> }
-
-// Another bitmap for a glyph or a join, with a stroke on its left, its right or both.
-pub data Form { letters: Text, left: Text? = none, right: Text? = none, bitmap: List<Text> }
+import ./typeface { Cell, CellWidth, Form, Glyph, Join }
 
 // The number of a cell-sized bitmap. A letter is stored as the tile of its glyph.
 pub type Tile = u32
@@ -32,45 +22,6 @@ pub const space: Tile = 0
 
 // A join in terms of tiles. Its cells are the tiles from first_tile on, one for each letter.
 pub data Rule { letters: List<Tile>, first_tile: Tile }
-
-// Each case has the letters of the glyph, join or form that's at fault, or the stroke, or both.
-pub type FontError =
-  | drawn_twice(Text)
-  | wrong_size(Text)
-  | unknown_dot(Text)
-  | join_too_short(Text)
-  | join_lacks_glyph(Text, Char)
-  | stroke_listed_twice(Text)
-  | stroke_named_dash
-  | unlisted_stroke(Text, Text)
-  | form_lacks_stroke(Text)
-  | form_lacks_shape(Text)
-  | form_drawn_twice(Text, Text?, Text?)
-  | form_lacks_ending(Text, Text)
-
-FontError is Shown {
-  fn text(self) -> Text {
-    match self {
-      :drawn_twice(letters) => "'{letters}' is drawn twice"
-      :wrong_size(letters) => "the bitmap of '{letters}' doesn't fill exactly one cell per letter"
-      :unknown_dot(letters) => "the bitmap of '{letters}' has something other than # and ."
-      :join_too_short(letters) => "the join '{letters}' needs at least two letters"
-      :join_lacks_glyph(letters, letter) => "the join '{letters}' needs a glyph for '{letter}'"
-      :stroke_listed_twice(stroke) => "the stroke '{stroke}' is listed twice"
-      :stroke_named_dash => "a stroke can't be named '-', which stands for none"
-      :unlisted_stroke(letters, stroke) =>
-        "a form of '{letters}' has the unlisted stroke '{stroke}'"
-      :form_lacks_stroke(letters) => "a form of '{letters}' needs a stroke on at least one side"
-      :form_lacks_shape(letters) => "'{letters}' has a form, but isn't one of the glyphs or joins"
-      :form_drawn_twice(letters, left, right) => {
-        "the form '{left else "-"} {right else "-"}' of '{letters}' is drawn twice"
-      }
-      :form_lacks_ending(letters, left) => {
-        "'{letters}' needs the form '{left} -' too, since a word can end anywhere"
-      }
-    }
-  }
-}
 
 pub type Font {
   pub readonly cell: Cell,
@@ -293,7 +244,7 @@ fn Font.add_forms(edit self, forms: [Form]) fails FontError {
 
     prove every other in forms {
       if @key_named(form) is some(key) {
-        (@key_named(other) == key) == other.is_of(form.letters, form.left, form.right)
+        (@key_named(other) == key) == is_form_of(other, form.letters, form.left, form.right)
       }
     } by {
       keys_differ(self, form, other)
@@ -309,7 +260,7 @@ fn Font.add_forms(edit self, forms: [Form]) fails FontError {
     spec ending = Form { ..form, right: none }
     prove every other in forms {
       if @key_named(ending) is some(key) {
-        (@key_named(other) == key) == other.is_of(form.letters, form.left, none)
+        (@key_named(other) == key) == is_form_of(other, form.letters, form.left, none)
       }
     } by {
       keys_differ(self, ending, other)
@@ -425,81 +376,6 @@ fn pack(dots: [u8]) -> u32 {
 }
 
 // The claims above use these definitions, which are never compiled.
-
-// Whether it has only dots, which fill exactly `count` cells.
-spec fn is_bitmap(bitmap: [Text], cell: Cell, count: Int) -> Bool {
-  bitmap.size == cell.height and every line in bitmap {
-    line.size == count * cell.width and every dot in line.bytes { dot == '#' or dot == '.' }
-  }
-}
-
-spec fn has_letter(glyphs: [Glyph], letter: Char) -> Bool {
-  any glyph in glyphs { glyph.letter == letter }
-}
-
-// Whether each fills one cell, and no letter is drawn twice.
-spec fn are_good_glyphs(cell: Cell, glyphs: [Glyph]) -> Bool {
-  every at, glyph in glyphs {
-    is_bitmap(glyph.bitmap, cell, 1)
-      and every other in 0..at { glyphs[other].letter != glyph.letter }
-  }
-}
-
-// Whether each fills the cells of two or more letters that have glyphs, and none is drawn twice.
-spec fn are_good_joins(cell: Cell, glyphs: [Glyph], joins: [Join]) -> Bool {
-  every at, join in joins {
-    join.letters.chars.remaining().size >= 2
-      and is_bitmap(join.bitmap, cell, join.letters.chars.remaining().size)
-      and (every letter in join.letters.chars.remaining() {
-        letter == ' ' or has_letter(glyphs, letter)
-      })
-      and every other in 0..at { joins[other].letters != join.letters }
-  }
-}
-
-// Whether none is listed twice, or named -.
-spec fn are_good_strokes(strokes: [Text]) -> Bool {
-  every at, name in strokes {
-    name != "-" and every other in 0..at { strokes[other] != name }
-  }
-}
-
-spec fn is_listed(strokes: [Text], side: Text?) -> Bool {
-  if side is some(name) { strokes.has(name) }
-}
-
-// Whether these are the letters of the space, a glyph or a join.
-spec fn is_shape(glyphs: [Glyph], joins: [Join], letters: Text) -> Bool {
-  (letters.chars.remaining() is [letter] and (letter == ' ' or has_letter(glyphs, letter)))
-    or any join in joins { join.letters == letters }
-}
-
-spec fn Form.is_of(self, letters: Text, left: Text?, right: Text?) -> Bool {
-  @letters == letters and @left == left and @right == right
-}
-
-// Whether it has a stroke, and fills the cells of its letters.
-spec fn is_good_form(cell: Cell, form: Form) -> Bool {
-  (form.left is not none or form.right is not none)
-    and is_bitmap(form.bitmap, cell, form.letters.chars.remaining().size)
-}
-
-// Whether each is good by itself, and none is drawn twice.
-spec fn are_good_forms(cell: Cell, forms: [Form]) -> Bool {
-  every at, form in forms {
-    is_good_form(cell, form)
-      and every other in 0..at { not forms[other].is_of(form.letters, form.left, form.right) }
-  }
-}
-
-// Whether a word can end on this form's shape, after the stroke that enters it.
-spec fn has_ending(forms: [Form], form: Form) -> Bool {
-  form.left is none or any other in forms { other.is_of(form.letters, form.left, none) }
-}
-
-spec fn have_endings(forms: [Form]) -> Bool {
-  every form in forms { has_ending(forms, form) }
-}
 
 // Whether one line of the tiles from `first` on has these dots.
 spec fn has_line(slices: [u32], first: Int, width: CellWidth, dots: [u8]) -> Bool {

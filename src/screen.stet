@@ -5,7 +5,7 @@
 // writer and the fetch unit. The extra slice is for scrolling sideways, and is reserved whether or
 // not it's needed, so that such scrolling doesn't change the timing.
 
-import ./font { Cell }
+import ./typeface { Cell }
 
 // The console's counters have 16 bits.
 pub type Count = Int where 0 <= it <= 0xffff

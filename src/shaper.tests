@@ -1,4 +1,5 @@
-import ./font { Cell, Font, Glyph, Join }
+import ./font { Font }
+import ./typeface { Cell, Glyph, Join }
 
 fn joining(letters: Str, joins: [Str]) -> Font {
   glyphs = letters.char_list().map(letter => Glyph { letter, bitmap: ["#"] })

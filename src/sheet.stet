@@ -15,7 +15,9 @@
 // A name of one letter is a glyph, and a longer one is a join. In a name, ␣ stands for a space.
 // `form` is followed by the strokes on the left and on the right, with - for none.
 
-import ./font { Cell, CellHeight, CellWidth, Font, FontError, Form, Glyph, Join }
+import ./font { Font }
+import ./font_error { FontError }
+import ./typeface { Cell, CellHeight, CellWidth, Form, Glyph, Join }
 
 // Each case has a line number, counting from 1.
 pub type SheetError =

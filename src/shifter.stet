@@ -6,7 +6,8 @@
 part proofs/shifter
 
 import ./dots { fit_cells, is_inked, is_lit, row_dot }
-import ./font { CellWidth, Tile }
+import ./font { Tile }
+import ./typeface { CellWidth }
 
 // The register has 64 bits, of which up to 7 hold dots from the last load.
 const max_load = 57

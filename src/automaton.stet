@@ -3,8 +3,9 @@
 
 part proofs/automaton
 
-import ./font { Font, Rule, Tile }
+import ./font { Font, Rule }
 import ./shapes { find_join }
+import ./tiles { Tile }
 
 pub type State = u32
 

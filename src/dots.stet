@@ -4,7 +4,7 @@
 import ./font { Font }
 import ./shapes { Lettering }
 import ./strokes { shown_tile }
-import ./typeface { CellWidth }
+import ./typeface { Cell, CellWidth }
 
 // Whether a line of a tile is lit, x dots from its left.
 pub spec fn is_inked(slice: u32, width: Int, x: Int) -> Bool { has_bit(slice, width - 1 - x) }
@@ -12,6 +12,20 @@ pub spec fn is_inked(slice: u32, width: Int, x: Int) -> Bool { has_bit(slice, wi
 // Whether none of these lines of tiles has a dot outside its cell.
 pub spec fn fit_cells(slices: [u32], width: CellWidth) -> Bool {
   every slice in slices { u64(slice) >> width == 0 }
+}
+
+// Whether every tile has all of its lines, and no dot outside its cell.
+pub spec fn are_whole_tiles(slices: [List<u32>], cell: Cell) -> Bool {
+  slices.size == cell.height
+    and every line in slices { line.size == slices[0].size and fit_cells(line, cell.width) }
+}
+
+// Whether one line of the tiles from `first` on has these dots.
+pub spec fn has_line(slices: [u32], first: Int, width: CellWidth, dots: [u8]) -> Bool {
+  every x, dot in dots {
+    slices.get(first + x / width) is some(slice)
+      and is_inked(slice, width, x % width) == (dot == '#')
+  }
 }
 
 // Whether a packed line is lit, x dots from its left.

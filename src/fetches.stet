@@ -1,7 +1,7 @@
 // A record of what the fetch unit reads in a frame. Only claims use it, so it's never compiled and
 // takes no memory.
 
-import ./font { Tile }
+import ./tiles { Tile }
 import ./writer { Memory, Place, Span }
 
 // A row of the screen whose link has been read, with the letters that have been read so far.

@@ -1,7 +1,4 @@
 // A typeface that has been checked, in the tables that the console reads.
-//
-// Every bitmap is cut into tiles of one cell each, so the rest of the console never needs to know
-// whether a cell shows a letter or a part of a join.
 
 part proofs/font
 
@@ -9,16 +6,11 @@ import ./acceptance {
   are_good_forms, are_good_glyphs, are_good_joins, are_good_strokes, has_ending, has_letter,
   have_endings, is_bitmap, is_form_of, is_good_form, is_listed, is_shape,
 }
-import ./dots { fit_cells, is_inked }
+import ./dots { are_whole_tiles, has_line, is_inked }
 import ./font_error { FontError }
 import ./forms { FormKey, Forms, Stroke }
-import ./typeface { Cell, CellWidth, Form, Glyph, Join }
-
-// The number of a cell-sized bitmap. A letter is stored as the tile of its glyph.
-pub type Tile = u32
-
-// The tile of a space, which is what fresh memory holds.
-pub const space: Tile = 0
+import ./tiles { Tile, cut_bitmap, space }
+import ./typeface { Cell, Form, Glyph, Join }
 
 // A join in terms of tiles. Its cells are the tiles from first_tile on, one for each letter.
 pub data Rule { letters: List<Tile>, first_tile: Tile }
@@ -38,10 +30,7 @@ pub type Font {
   internal readonly slices: List<List<u32>>,
 }
   // Every tile has all of its lines, and no dot outside its cell.
-  claim @slices.size == @cell.height
-  claim every line in @slices {
-    line.size == @slices[0].size and fit_cells(line, @cell.width)
-  }
+  claim are_whole_tiles(@slices, @cell)
 
   // No two letters have the same tile, so a join can't take one for the other.
   claim every letter, tile in @tiles {
@@ -317,7 +306,7 @@ fn Font.stroke_of(self, letters: Str, side: Text?) -> Stroke? fails FontError {
   @strokes.get(name) else fail :unlisted_stroke(letters, name)
 }
 
-// Cuts a bitmap into a tile for each letter, and returns the first.
+// Adds a tile for each of a bitmap's letters, and returns the first.
 fn Font.add_tiles(edit self, letters: Str, bitmap: [Text]) -> Tile fails FontError {
   claim @keeps_all_of(old self) and identical(self, Font { ..old self, slices: @slices })
   claim succeeds == is_bitmap(bitmap, @cell, letters.char_count())
@@ -327,63 +316,10 @@ fn Font.add_tiles(edit self, letters: Str, bitmap: [Text]) -> Tile fails FontErr
       and @draws(result, letters.char_count(), bitmap)
   }
 
-  if bitmap.any(line => line.bytes.any(dot => dot != '#' and dot != '.')) {
-    fail :unknown_dot(letters)
-  }
-
-  count = letters.char_count()
-  width = count * @cell.width
-  if bitmap.size != @cell.height or bitmap.any(line => line.size != width) {
-    fail :wrong_size(letters)
-  }
-
-  first = u32(@slices[0].size)
-  for y, line in bitmap {
-    invariant every above in 0..y {
-      (old @slices)[above].is_prefix_of(@slices[above])
-        and @slices[above].size == first + count
-        and fit_cells(@slices[above], @cell.width)
-        and has_line(@slices[above], first, @cell.width, bitmap[above].bytes)
-    }
-
-    cut_line(line.bytes, count, @cell.width, edit @slices[y])
-  }
-
-  first
-}
-
-fn cut_line(dots: [u8], count: Size, width: CellWidth, edit slices: List<u32>) {
-  proved require dots.size == count * width and fit_cells(slices, width)
-  claim (old slices).is_prefix_of(slices) and slices.size == old slices.size + count
-  claim fit_cells(slices, width) and has_line(slices, old slices.size, width, dots)
-
-  for part in 0..count { slices.push(pack(dots[part * width..(part + 1) * width])) }
-}
-
-fn pack(dots: [u8]) -> u32 {
-  proved require dots.size <= 32
-  claim u64(result) >> dots.size == 0
-  claim every x, dot in dots { is_inked(result, dots.size, x) == (dot == '#') }
-
-  var slice = u32(0)
-  for at, dot in dots {
-    invariant u64(slice) >> at == 0
-
-    slice = (slice << 1) | u32(Int(dot == '#'))
-  }
-
-  slice
+  cut_bitmap(letters, bitmap, @cell, edit @slices)
 }
 
 // The claims above use these definitions, which are never compiled.
-
-// Whether one line of the tiles from `first` on has these dots.
-spec fn has_line(slices: [u32], first: Int, width: CellWidth, dots: [u8]) -> Bool {
-  every x, dot in dots {
-    slices.get(first + x / width) is some(slice)
-      and is_inked(slice, width, x % width) == (dot == '#')
-  }
-}
 
 // Whether a bitmap fills exactly `count` cells, and the tiles from `first` on have its dots.
 spec fn Font.draws(self, first: Int, count: Int, bitmap: [Text]) -> Bool {

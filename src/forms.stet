@@ -1,8 +1,8 @@
 // A font's forms: the other bitmaps of its glyphs and joins, which strokes enter or leave. The
 // shaper has its own copy of this table, so reading it takes no memory cycle.
 
-import ./font { Tile }
 import ./strokes { first_fit, fits }
+import ./tiles { Tile }
 
 // A stroke's place in the font's list, so the lower of two is preferred.
 pub type Stroke = u32

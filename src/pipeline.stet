@@ -10,11 +10,12 @@ import ./fetches {
   Fetch, additions_add_up, adds_only_from, cursor_in, follow_links, linked_row, span_in,
   with_letters,
 }
-import ./font { Font, Rule, Tile, space }
+import ./font { Font, Rule }
 import ./forms { Forms }
 import ./shaper { Shaper, finished_row_is_right }
 import ./shapes { Lettering }
 import ./strokes { is_shown_as }
+import ./tiles { Tile, space }
 import ./writer { Memory, Place, Span }
 
 internal data RowBuffer { cells: List<Tile>, cursor: Size? = none }

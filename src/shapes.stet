@@ -1,7 +1,8 @@
 // What a row of letters should look like, in terms of a font's joins. Claims use these definitions,
 // which are never compiled.
 
-import ./font { Rule, Tile }
+import ./font { Rule }
+import ./tiles { Tile }
 import ./writer { Span }
 
 // The first tile of the join that has exactly these letters.

@@ -6,7 +6,7 @@
 part proofs/shifter
 
 import ./dots { fit_cells, is_inked, is_lit, row_dot }
-import ./font { Tile }
+import ./tiles { Tile }
 import ./typeface { CellWidth }
 
 // The register has 64 bits, of which up to 7 hold dots from the last load.

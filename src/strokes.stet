@@ -3,9 +3,9 @@
 //
 // The shapes themselves come from shapes.stet, which knows nothing of forms.
 
-import ./font { Tile }
 import ./forms { FormKey, Forms, Stroke }
 import ./shapes { Lettering, is_clear, shapes_abut }
+import ./tiles { Tile }
 
 // Whether the left shape, entered by `given`, can leave by a stroke, and the right one can end on
 // it.

@@ -1,8 +1,9 @@
 // What a write should do to memory, as a list of words that each take one cycle. Claims use these
 // definitions, which are never compiled.
 
-import ./font { Font, Tile, space }
+import ./font { Font }
 import ./screen { Screen }
+import ./tiles { Tile, space }
 import ./writer { Memory, Place, Row, Scroll, Span, Write }
 
 // Unlike a spec type's, these numbers are known to fit in memory.

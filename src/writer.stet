@@ -2,8 +2,9 @@
 
 part proofs/writer
 
-import ./font { Font, Tile, space }
+import ./font { Font }
 import ./screen { Cycle, Screen }
+import ./tiles { Tile, space }
 import ./words { Link, Word, is_valid, stored, words_of }
 
 // A cell in memory. Rows and columns count from 0.

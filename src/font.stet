@@ -70,13 +70,9 @@ pub fn Font.new(
           and is_listed(strokes, form.right)
       })
 
-  // The font has each glyph and just these joins, dot for dot.
+  // The font has just these glyphs and joins, and the space, dot for dot.
   claim if succeeds {
-    result.cell == cell and every glyph in glyphs { result.has_drawn_glyph(glyph) }
-  }
-
-  claim if succeeds {
-    result.rules.size == joins.size and result.has_drawn_joins(joins)
+    result.cell == cell and result.has_just_glyphs(glyphs) and result.has_just_joins(joins)
   }
 
   // It has just these forms, dot for dot, and each stroke has its place in the list.
@@ -88,47 +84,8 @@ pub fn Font.new(
   }
 
   var font = Font { cell, tiles: Map(), rules: [], slices: List.filled(cell.height, List<u32>()) }
-
-  blank = List.filled(cell.height, ".".repeat(cell.width))
-  if not glyphs.any(glyph => glyph.letter == ' ') {
-    font.add_glyph(Glyph { letter: ' ', bitmap: blank })
-  }
-
-  // The space goes first, so that it gets its fixed tile.
-  in_order = glyphs.sorted_by(each => each.letter != ' ')
-  for done, glyph in in_order {
-    invariant every earlier in in_order[..done] { font.has_drawn_glyph(earlier) }
-    invariant if done == 0 and has_letter(glyphs, ' ') {
-      font.slices[0].size == 0
-    } else {
-      font.tiles.get(' ') == space
-    }
-
-    invariant has_letter(glyphs, ' ') or font.is_dark(space)
-    invariant font.join_tiles.is_empty() and font.strokes.is_empty() and font.forms.tiles.is_empty()
-    invariant font.cell == cell and are_good_glyphs(cell, in_order[..done])
-    invariant every letter: Char {
-      font.has_glyph(letter)
-        == (has_letter(in_order[..done], letter) or (letter == ' ' and not has_letter(glyphs, ' ')))
-    }
-
-    font.add_glyph(glyph)
-  }
-
-  for done, join in joins {
-    invariant font.cell == cell and every glyph in glyphs { font.has_drawn_glyph(glyph) }
-    invariant font.rules.size == done and font.has_drawn_joins(joins[..done])
-    invariant are_good_joins(cell, glyphs, joins[..done])
-    invariant font.strokes.is_empty() and font.forms.tiles.is_empty()
-
-    invariant every letters: Text {
-      font.join_tiles.has(letters) == any earlier in joins[..done] { earlier.letters == letters }
-    }
-
-    if font.join_tiles.has(join.letters) { fail :drawn_twice(join.letters) }
-    font.add_join(join)
-  }
-
+  font.add_glyphs(glyphs)
+  font.add_joins(joins)
   font.add_strokes(strokes)
   prove every form in forms {
     (font.shape_named(form.letters) is not none) == is_shape(glyphs, joins, form.letters)
@@ -146,6 +103,42 @@ pub fn Font.new(
 pub fn Font.has_glyph(self, letter: Char) -> Bool { @tiles.has(letter) }
 
 internal fn Font.tile_of(self, letter: Char) -> Tile? { @tiles.get(letter) }
+
+fn Font.add_glyphs(edit self, glyphs: [Glyph]) fails FontError {
+  proved require @tiles.is_empty() and @slices[0].is_empty()
+  claim identical(self, Font { ..old self, tiles: @tiles, slices: @slices })
+  claim succeeds == are_good_glyphs(@cell, glyphs)
+  claim if succeeds { @has_just_glyphs(glyphs) }
+  claim if succeeds {
+    @tiles.get(' ') == space and (has_letter(glyphs, ' ') or @is_dark(space))
+  }
+
+  blank = List.filled(@cell.height, ".".repeat(@cell.width))
+  if not glyphs.any(glyph => glyph.letter == ' ') {
+    @add_glyph(Glyph { letter: ' ', bitmap: blank })
+  }
+
+  // The space goes first, so that it gets its fixed tile.
+  in_order = glyphs.sorted_by(each => each.letter != ' ')
+  for done, glyph in in_order {
+    invariant identical(self, Font { ..old self, tiles: @tiles, slices: @slices })
+    invariant are_good_glyphs(@cell, in_order[..done])
+    invariant every earlier in in_order[..done] { @has_drawn_glyph(earlier) }
+    invariant every letter: Char {
+      @has_glyph(letter)
+        == (has_letter(in_order[..done], letter) or (letter == ' ' and not has_letter(glyphs, ' ')))
+    }
+
+    invariant has_letter(glyphs, ' ') or @is_dark(space)
+    invariant if done == 0 and has_letter(glyphs, ' ') {
+      @slices[0].size == 0
+    } else {
+      @tiles.get(' ') == space
+    }
+
+    @add_glyph(glyph)
+  }
+}
 
 fn Font.add_glyph(edit self, glyph: Glyph) fails FontError {
   claim @keeps_all_of(old self)
@@ -166,27 +159,32 @@ fn Font.add_glyph(edit self, glyph: Glyph) fails FontError {
   @tiles[glyph.letter] = tile
 }
 
+fn Font.add_joins(edit self, joins: [Join]) fails FontError {
+  proved require @rules.is_empty() and @join_tiles.is_empty()
+  claim @only_adds_joins_to(old self)
+  claim succeeds == (old self).can_add_joins(joins)
+  claim if succeeds { @has_just_joins(joins) }
+
+  for done, join in joins {
+    invariant @only_adds_joins_to(old self)
+    invariant (old self).can_add_joins(joins[..done]) and @has_just_joins(joins[..done])
+
+    @add_join(join)
+  }
+}
+
 fn Font.add_join(edit self, join: Join) fails FontError {
-  spec name = join.letters.chars.remaining()
-
-  claim @keeps_all_of(old self) and identical(self, Font {
-    ..old self,
-    rules: @rules,
-    join_tiles: @join_tiles,
-    slices: @slices,
-  })
-
+  claim @only_adds_joins_to(old self)
   claim every other: Text {
     other == join.letters or @join_tiles.get(other) == (old @join_tiles).get(other)
   }
 
-  claim succeeds
-    == (name.size >= 2
-      and is_bitmap(join.bitmap, @cell, name.size)
-      and every letter in name { @has_glyph(letter) })
+  claim succeeds == (not (old @join_tiles).has(join.letters) and @can_draw_join(join))
   claim if succeeds {
     @rules.last() is some(rule) and @rules == old @rules + [rule] and @is_join(rule, join)
   }
+
+  if @join_tiles.has(join.letters) { fail :drawn_twice(join.letters) }
 
   var letters = List<Tile>()
   for done, letter in join.letters.char_list() {
@@ -218,8 +216,7 @@ fn Font.add_strokes(edit self, strokes: [Text]) fails FontError {
 
 fn Font.add_forms(edit self, forms: [Form]) fails FontError {
   proved require @forms.tiles.is_empty()
-  claim @keeps_all_of(old self)
-    and identical(self, Font { ..old self, forms: @forms, slices: @slices })
+  claim @only_adds_forms_to(old self)
   claim succeeds
     == (are_good_forms(@cell, forms)
       and have_endings(forms)
@@ -227,8 +224,7 @@ fn Font.add_forms(edit self, forms: [Form]) fails FontError {
   claim if succeeds { @has_just_forms(forms) }
 
   for done, form in forms {
-    invariant @keeps_all_of(old self)
-      and identical(self, Font { ..old self, forms: @forms, slices: @slices })
+    invariant @only_adds_forms_to(old self)
     invariant are_good_forms(@cell, forms[..done]) and @has_just_forms(forms[..done])
 
     prove every other in forms {
@@ -262,8 +258,7 @@ fn Font.add_forms(edit self, forms: [Form]) fails FontError {
 }
 
 fn Font.add_form(edit self, form: Form) fails FontError {
-  claim @keeps_all_of(old self)
-    and identical(self, Font { ..old self, forms: @forms, slices: @slices })
+  claim @only_adds_forms_to(old self)
   claim succeeds
     == (is_good_form(@cell, form)
       and (old self).key_named(form) is some(key)
@@ -343,14 +338,39 @@ spec fn Font.has_drawn_glyph(self, glyph: Glyph) -> Bool {
   @tiles.get(glyph.letter) is some(tile) and @draws(tile, 1, glyph.bitmap)
 }
 
+// Whether it has these glyphs, and no other letter but the space.
+spec fn Font.has_just_glyphs(self, glyphs: [Glyph]) -> Bool {
+  (every glyph in glyphs { @has_drawn_glyph(glyph) }) and every letter: Char {
+    @has_glyph(letter) == (letter == ' ' or has_letter(glyphs, letter))
+  }
+}
+
+// Whether a join fills the cells of two or more of this font's letters.
+spec fn Font.can_draw_join(self, join: Join) -> Bool {
+  letters = join.letters.chars.remaining()
+  letters.size >= 2
+    and is_bitmap(join.bitmap, @cell, letters.size)
+    and every letter in letters { @has_glyph(letter) }
+}
+
+spec fn Font.can_add_joins(self, joins: [Join]) -> Bool {
+  every at, join in joins {
+    @can_draw_join(join) and every other in 0..at { joins[other].letters != join.letters }
+  }
+}
+
 spec fn Font.is_join(self, rule: Rule, join: Join) -> Bool {
   @are_tiles_of(rule.letters, join.letters.chars.remaining())
     and @draws(rule.first_tile, rule.letters.size, join.bitmap)
     and @join_tiles.get(join.letters) == rule.first_tile
 }
 
-spec fn Font.has_drawn_joins(self, joins: [Join]) -> Bool {
-  every at, join in joins { @rules.get(at) is some(rule) and @is_join(rule, join) }
+spec fn Font.has_just_joins(self, joins: [Join]) -> Bool {
+  @rules.size == joins.size
+    and (every at, join in joins { @rules.get(at) is some(rule) and @is_join(rule, join) })
+    and every letters: Text {
+      @join_tiles.has(letters) == any join in joins { join.letters == letters }
+    }
 }
 
 spec fn Font.has_strokes(self, strokes: [Text]) -> Bool {
@@ -399,4 +419,13 @@ spec fn Font.keeps_all_of(self, before: Font) -> Bool {
     and @slices.size == before.slices.size
     and (every y, line in before.slices { line.is_prefix_of(@slices[y]) })
     and every letter, tile in before.tiles { @tiles.get(letter) == tile }
+}
+
+spec fn Font.only_adds_joins_to(self, before: Font) -> Bool {
+  @keeps_all_of(before)
+    and identical(self, Font { ..before, rules: @rules, join_tiles: @join_tiles, slices: @slices })
+}
+
+spec fn Font.only_adds_forms_to(self, before: Font) -> Bool {
+  @keeps_all_of(before) and identical(self, Font { ..before, forms: @forms, slices: @slices })
 }

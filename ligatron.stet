@@ -7,10 +7,11 @@ import ./src/display
 import ./src/font
 import ./src/font_error
 import ./src/frame
+import ./src/memory
 import ./src/screen
 import ./src/sheet
 import ./src/typeface
-import ./src/writer
+import ./src/writes
 
 // The typeface.
 pub type Font = font.Font
@@ -31,11 +32,11 @@ pub type Extent = screen.Extent
 pub type Cycle = screen.Cycle
 
 // What's written to it.
-pub type Write = writer.Write
-pub type Place = writer.Place
-pub type Scroll = writer.Scroll
-pub type Span = writer.Span
-pub type WriteError = writer.WriteError
+pub type Write = writes.Write
+pub type Place = memory.Place
+pub type Scroll = memory.Scroll
+pub type Span = memory.Span
+pub type WriteError = writes.WriteError
 
 // What it puts out.
 pub type Frame = frame.Frame

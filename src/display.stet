@@ -7,13 +7,15 @@ import ./dots { is_blank, is_lit, is_window, row_dot, shaped_dot }
 import ./fetches { Fetch, adds_only_from, cursor_in, follow_links, linked_row, span_in }
 import ./font { Font }
 import ./frame { Frame, LateRow }
+import ./memory { Memory, Scroll }
 import ./pipeline { Pipeline, Progress }
 import ./screen { Cycle, Screen }
 import ./shapes { Lettering }
 import ./shifter { Shifter }
 import ./strokes
 import ./words { Word, all_stored, are_in_time_order, is_fresh, is_valid, words_of }
-import ./writer { Memory, Scroll, Write, WriteError, Writer }
+import ./writer { Writer }
+import ./writes { Write, WriteError }
 
 pub type Display {
   pub readonly font: Font,

@@ -1,8 +1,8 @@
 // A record of what the fetch unit reads in a frame. Only claims use it, so it's never compiled and
 // takes no memory.
 
+import ./memory { Memory, Place, Span }
 import ./tiles { Tile }
-import ./writer { Memory, Place, Span }
 
 // A row of the screen whose link has been read, with the letters that have been read so far.
 pub spec data Fetch { row: Int, next: Int?, letters: List<Tile> }

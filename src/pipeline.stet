@@ -12,11 +12,11 @@ import ./fetches {
 }
 import ./font { Font, Rule }
 import ./forms { Forms }
+import ./memory { Memory, Place, Span }
 import ./shaper { Shaper, finished_row_is_right }
 import ./shapes { Lettering }
 import ./strokes { is_shown_as }
 import ./tiles { Tile, space }
-import ./writer { Memory, Place, Span }
 
 internal data RowBuffer { cells: List<Tile>, cursor: Size? = none }
 

@@ -1,5 +1,5 @@
+import ./memory { Row }
 import ./sheet
-import ./writer { Row }
 
 // The letters a and b are the tiles 1 and 2, and their join is 3 and 4.
 fn started(cursor: Place? = none) -> Pipeline {

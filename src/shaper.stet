@@ -15,10 +15,10 @@ part proofs/shaper
 import ./automaton { Automaton, State, start }
 import ./font { Rule }
 import ./forms { FormKey, Forms, Stroke }
+import ./memory { Span }
 import ./shapes { Lettering, is_clear }
 import ./strokes { first_fit, first_tile_of, is_shown_as, shown_tile, stroke_into }
 import ./tiles { Tile }
-import ./writer { Span }
 
 data Match { first_tile: Tile, size: Size }
 

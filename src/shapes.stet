@@ -2,8 +2,8 @@
 // which are never compiled.
 
 import ./font { Rule }
+import ./memory { Span }
 import ./tiles { Tile }
-import ./writer { Span }
 
 // The first tile of the join that has exactly these letters.
 pub spec fn find_join(rules: [Rule], letters: [Tile]) -> Tile? {

@@ -2,9 +2,10 @@
 // definitions, which are never compiled.
 
 import ./font { Font }
+import ./memory { Memory, Place, Row, Scroll, Span }
 import ./screen { Screen }
 import ./tiles { Tile, space }
-import ./writer { Memory, Place, Row, Scroll, Span, Write }
+import ./writes { Write }
 
 // Unlike a spec type's, these numbers are known to fit in memory.
 pub data Link { row: Int, next: Int? }

@@ -1,72 +1,13 @@
-// The console's memory, and the writer, which changes it by one word in each cycle that it gets.
+// The writer, which queues writes, and changes the memory by one word in each cycle that it gets.
 
 part proofs/writer
 
 import ./font { Font }
+import ./memory { Memory, Place, Scroll, Span }
 import ./screen { Cycle, Screen }
 import ./tiles { Tile, space }
 import ./words { Link, Word, is_valid, stored, words_of }
-
-// A cell in memory. Rows and columns count from 0.
-pub data Place { row: Int, column: Int }
-
-// What's at the screen's top left corner: a row of memory, and how many dots are cut off its top
-// and its left. down is less than a cell's height. To scroll further, make the next row the top.
-pub data Scroll { top: Int = 0, down: Int = 0, right: Int = 0 }
-
-// Some neighboring cells in a row of memory, from `column` on.
-pub data Span { row: Int, column: Int, cells: Int }
-
-// A text takes a cycle for each letter, and the others take one.
-pub type Write =
-  | text(Place, Text)
-  | link(Int, Int?)  // A row, and the row that's shown below it. Below none, the screen is blank.
-  | cursor(Place?)
-  | scroll(Scroll)
-  | plain_span(Span?)  // The cells that are drawn with no join and no stroke.
-
-pub type WriteError =
-  | in_the_past(Int)
-  | no_such_row(Int)
-  | outside_row(Place)
-  | no_glyph(Char)
-  | scroll_out_of_range(Scroll)
-  | no_free_cycles
-  | span_too_short(Span)
-
-WriteError is Shown {
-  fn text(self) -> Text {
-    match self {
-      :in_the_past(cycle) => "cycle {cycle} has already passed"
-      :no_such_row(row) => "there's no row {row} in memory"
-      :outside_row(place) => "a write at column {place.column} doesn't fit in row {place.row}"
-      :no_glyph(letter) => "the font has no glyph for '{letter}'"
-      :scroll_out_of_range(to) => "can't scroll {to.down} dots down and {to.right} dots right"
-      :no_free_cycles => "no write can land on a screen with no line gap and no blank lines"
-      :span_too_short(span) => "a span needs at least one cell, not {span.cells}"
-    }
-  }
-}
-
-internal data Row { next: Int?, letters: List<Tile> }
-
-internal data Memory {
-  rows: List<Row>,
-  cursor: Place? = none,
-  scroll: Scroll = Scroll {},
-  span: Span? = none,
-}
-
-// The rows start out full of spaces, and linked in order.
-internal fn Memory.new(screen: Screen) -> Memory {
-  count = screen.memory_rows()
-  rows = List.filled_by(count, row => Row {
-    next: if row + 1 < count { row + 1 } else { none },
-    letters: List.filled(screen.row_length(), space),
-  })
-
-  Memory { rows }
-}
+import ./writes { Write, WriteError }
 
 // A write that has been checked, with its text turned into tiles.
 type Change =

@@ -3,26 +3,22 @@
 part proofs/writer
 
 import ./font { Font }
-import ./memory { Memory, Place, Scroll, Span }
+import ./memory { Memory, Place }
 import ./screen { Cycle, Screen }
 import ./tiles { Tile, space }
 import ./words { Link, Word, is_valid, stored, words_of }
 import ./writes { Write, WriteError }
 
-// A write that has been checked, with its text turned into tiles.
-type Change =
-  | letters(Place, List<Tile>)
-  | link(Int, Int?)
-  | cursor(Place?)
-  | scroll(Scroll)
-  | plain_span(Span?)
+// A write waits as it was given, unless it's a text. That waits as tiles, since checking it has
+// already looked up each letter.
+type Change = tiles(Place, List<Tile>) | as_given(Write)
 
 // order keeps writes for the same cycle in the order that they were given.
 data Job { due: Cycle, order: Int, change: Change }
 
 internal type Writer {
   jobs: Heap<Job> = Heap(),
-  accepted: Int = 0,
+  next_order: Int = 0,
 
   // How many letters of the first job have been written.
   progress: Size = 0,
@@ -32,7 +28,7 @@ internal type Writer {
 }
   claim is_permutation(@jobs.items(), @queue) and is_heap(@jobs.items(), is_earlier)
   claim is_in_order(@queue)
-  claim every job in @queue { job.order < @accepted and job.words().size > 0 }
+  claim every job in @queue { job.order < @next_order and job.words().size > 0 }
   claim @progress == 0 or (@queue.first() is some(job) and @progress < job.words().size)
 
 internal fn Writer.new() -> Writer {
@@ -60,16 +56,23 @@ internal fn Writer.add(edit self, due: Int, write: Write, now: Cycle, screen: Sc
 
   if due < now { fail WriteError.in_the_past(due) }
   if screen.line_gap == 0 and screen.blank_lines == 0 { fail WriteError.no_free_cycles }
-  change = checked(write, screen, font)
+  write.check_fit(screen, font.cell)
+  change: Change = if write is :text(place, text) {
+    :tiles(place, tiles_of(text, font))
+  } else {
+    :as_given(write)
+  }
+
   spec at = place_for(@queue, due)
   proof queue_splits_words(@queue, @progress, due)
-  if change is :letters(_, []) { return }
+  if change is :tiles(_, []) { return }
 
-  job = Job { due, order: @accepted, change }
+  job = Job { due, order: @next_order, change }
+  prove job.words() == words_of(due, write, font)
   proof insertion_keeps_order(@queue, job)
   @queue = proof_only(@queue[..at] + [job] + @queue[at..])
   @jobs.push(job, is_earlier)
-  @accepted += 1
+  @next_order += 1
 }
 
 internal fn Writer.pending(self) -> Size {
@@ -108,15 +111,16 @@ internal fn Writer.step(edit self, edit memory: Memory, now: Cycle) -> Bool {
   if job.due > now { return false }
 
   match job.change {
-    :letters(place, letters) => {
-      memory.rows[place.row].letters[place.column + @progress] = letters[@progress]
+    :tiles(place, tiles) => {
+      memory.rows[place.row].letters[place.column + @progress] = tiles[@progress]
       @progress += 1
-      if @progress < letters.size { return true }
+      if @progress < tiles.size { return true }
     }
-    :link(row, next) => memory.rows[row].next = next
-    :cursor(place) => memory.cursor = place
-    :scroll(scroll) => memory.scroll = scroll
-    :plain_span(span) => memory.span = span
+    :as_given(:link(row, next)) => memory.rows[row].next = next
+    :as_given(:cursor(place)) => memory.cursor = place
+    :as_given(:scroll(scroll)) => memory.scroll = scroll
+    :as_given(:plain_span(span)) => memory.span = span
+    :as_given(:text(_, _)) => panic("a text waits as tiles")
   }
 
   @progress = 0
@@ -127,62 +131,18 @@ internal fn Writer.step(edit self, edit memory: Memory, now: Cycle) -> Bool {
 
 fn is_earlier(a: Job, b: Job) -> Bool { (a.due, a.order) < (b.due, b.order) }
 
-fn checked(write: Write, screen: Screen, font: Font) -> Change fails WriteError {
-  claim succeeds == is_valid(write, screen, font)
-  claim if succeeds {
-    every due: Int { result.words(due) == words_of(due, write, font) }
+fn tiles_of(text: Str, font: Font) -> List<Tile> fails WriteError {
+  claim succeeds == every letter in text.chars.remaining() { font.has_glyph(letter) }
+  claim if succeeds { font.are_tiles_of(result, text.chars.remaining()) }
+
+  var tiles = List<Tile>()
+  for done, letter in text.char_list() {
+    invariant font.are_tiles_of(tiles, text.char_list()[..done])
+
+    tiles.push(font.tile_of(letter) else fail :no_glyph(letter))
   }
 
-  match write {
-    :text(place, text) => {
-      check_cells(place, text.char_count(), screen)
-      var letters = List<Tile>()
-      for done, letter in text.char_list() {
-        invariant font.are_tiles_of(letters, text.char_list()[..done])
-
-        letters.push(font.tile_of(letter) else fail :no_glyph(letter))
-      }
-
-      :letters(place, letters)
-    }
-    :link(row, next) => {
-      check_row(row, screen)
-      if next is some(below) { check_row(below, screen) }
-      :link(row, next)
-    }
-    :cursor(cursor) => {
-      if cursor is some(place) { check_cells(place, 1, screen) }
-      :cursor(cursor)
-    }
-    :scroll(scroll) => {
-      check_row(scroll.top, screen)
-      max_right = screen.extra_columns * font.cell.width
-      if not (0 <= scroll.down < font.cell.height and 0 <= scroll.right <= max_right) {
-        fail :scroll_out_of_range(scroll)
-      }
-
-      :scroll(scroll)
-    }
-    :plain_span(plain) => {
-      if plain is some(span) {
-        if span.cells < 1 { fail :span_too_short(span) }
-        check_cells(Place { row: span.row, column: span.column }, span.cells, screen)
-      }
-
-      :plain_span(plain)
-    }
-  }
-}
-
-fn check_row(row: Int, screen: Screen) fails WriteError {
-  if not (0 <= row < screen.memory_rows()) { fail :no_such_row(row) }
-}
-
-fn check_cells(first: Place, count: Int, screen: Screen) fails WriteError {
-  require count >= 0
-
-  check_row(first.row, screen)
-  if not (0 <= first.column <= screen.row_length() - count) { fail :outside_row(first) }
+  tiles
 }
 
 // The claims above use these definitions, which are never compiled.
@@ -200,20 +160,20 @@ internal spec fn Writer.has_begun_by(self, now: Int) -> Bool {
 
 spec fn words_in(jobs: [Job]) -> List<Word> { jobs.flat_map(job => job.words()) }
 
-spec fn Job.words(self) -> List<Word> { @change.words(@due) }
+spec fn Job.words(self) -> List<Word> {
+  claim every word in result { word.due == @due }
 
-spec fn Change.words(self, due: Int) -> List<Word> {
-  claim every word in result { word.due == due }
-
-  match self {
-    :letters(place, letters) => range_list(0, letters.size).map(at => Word {
+  due = @due
+  match @change {
+    :tiles(place, tiles) => range_list(0, tiles.size).map(at => Word {
       due,
-      store: :letter(place.row, place.column + at, letters.get(at) else space),
+      store: :letter(place.row, place.column + at, tiles.get(at) else space),
     })
-    :link(row, next) => [Word { due, store: :link(Link { row, next }) }]
-    :cursor(place) => [Word { due, store: :cursor(place) }]
-    :scroll(scroll) => [Word { due, store: :scroll(scroll) }]
-    :plain_span(span) => [Word { due, store: :plain_span(span) }]
+    :as_given(:link(row, next)) => [Word { due, store: :link(Link { row, next }) }]
+    :as_given(:cursor(place)) => [Word { due, store: :cursor(place) }]
+    :as_given(:scroll(scroll)) => [Word { due, store: :scroll(scroll) }]
+    :as_given(:plain_span(span)) => [Word { due, store: :plain_span(span) }]
+    :as_given(:text(_, _)) => []
   }
 }
 

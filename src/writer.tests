@@ -1,3 +1,4 @@
+import ./memory { Place, Scroll, Span }
 import ./sheet
 
 const small = Screen { columns: 3, rows: 2, extra_columns: 1, extra_rows: 1 }

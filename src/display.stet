@@ -388,7 +388,7 @@ inline fn Display.run_writer(edit self) {
   claim @accepted() == (old self).accepted()
   claim @now == old @now + 1 and @landed.size == old @landed.size + 1
 
-  _ = @writer.step(edit @memory, @now)
+  @writer.land_word(edit @memory)
   @landed = proof_only(@landed + [(old @writer).words()[0]])
   @now += 1
 }

@@ -90,31 +90,22 @@ internal fn Writer.next_due(self) -> Cycle? {
   @jobs.peek()?.due
 }
 
-// Offers the writer a cycle, and returns whether it took it.
-internal fn Writer.step(edit self, edit memory: Memory, now: Cycle) -> Bool {
-  claim result == ((old self).next_due() is some(due) and due <= now)
-  claim result or identical(memory, old memory)
+// Lands the first word that's waiting. The caller decides when, by asking next_due.
+internal fn Writer.land_word(edit self, edit memory: Memory) {
+  spec word = (old self).words()[0]
 
-  // If the first word is due, it lands, and nothing else does.
-  claim result == ((old self).words().first() is some(word) and word.due <= now)
-  claim if result {
-    memory == stored(old memory, (old self).words()[0].store)
-      and @words() == (old self).words()[1..]
-      and @has_begun_by(now)
-  } else {
-    identical(self, old self)
-  }
+  proved require @words() != []
+  claim memory == stored(old memory, word.store) and @words() == (old self).words()[1..]
+  claim @has_begun_by(word.due)
 
   proof root_is_first(@jobs.items(), @queue)
   proof first_job_has_first_words(@queue)
-  job = @jobs.peek() else return false
-  if job.due > now { return false }
-
+  job = @jobs.peek() else panic("a word is waiting")
   match job.change {
     :tiles(place, tiles) => {
       memory.rows[place.row].letters[place.column + @progress] = tiles[@progress]
       @progress += 1
-      if @progress < tiles.size { return true }
+      if @progress < tiles.size { return }
     }
     :as_given(:link(row, next)) => memory.rows[row].next = next
     :as_given(:cursor(place)) => memory.cursor = place
@@ -126,7 +117,6 @@ internal fn Writer.step(edit self, edit memory: Memory, now: Cycle) -> Bool {
   @progress = 0
   @jobs.pop(is_earlier)
   @queue = proof_only(@queue[1..])
-  true
 }
 
 fn is_earlier(a: Job, b: Job) -> Bool { (a.due, a.order) < (b.due, b.order) }

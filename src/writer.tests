@@ -11,13 +11,26 @@ fn Writer.queue(edit self, due: Int, write: Write, now: Cycle = 0) {
 
 fn at(row: Int, column: Int) -> Place { Place { row, column } }
 
+// Lands every word, and returns the cycle for which each was due.
+fn Writer.land_all(edit self, edit memory: Memory) -> List<Int> {
+  var cycles = List<Int>()
+  while @next_due() is some(due) {
+    cycles.push(due)
+    @land_word(edit memory)
+  }
+
+  cycles
+}
+
 test "a text waits for its time, and then takes a cycle for each letter" {
   var writer = Writer {}, memory = Memory.new(small)
   writer.queue(5, :text(at(1, 2), "ñb"))
-  expect not writer.step(edit memory, 4) and memory == Memory.new(small)
-  expect writer.step(edit memory, 5) and memory.rows[1].letters == [0, 0, 3, 0]
-  expect writer.step(edit memory, 9) and memory.rows[1].letters == [0, 0, 3, 2]
-  expect not writer.step(edit memory, 10) and writer.pending() == 0
+  expect writer.next_due() == 5
+  writer.land_word(edit memory)
+  expect memory.rows[1].letters == [0, 0, 3, 0] and writer.next_due() == 5
+  writer.land_word(edit memory)
+  expect memory.rows[1].letters == [0, 0, 3, 2]
+  expect writer.next_due() is none and writer.pending() == 0
 }
 
 test "writes land in order of time, and ties in the order that they were given" {
@@ -25,7 +38,7 @@ test "writes land in order of time, and ties in the order that they were given" 
   writer.queue(1, :text(at(0, 0), "aa"))
   writer.queue(1, :text(at(0, 1), "b"))
   writer.queue(0, :text(at(0, 0), "ñññ"))
-  for now in 0..6 { expect writer.step(edit memory, now) }
+  expect writer.land_all(edit memory) == [0, 0, 0, 1, 1, 1]
   expect memory.rows[0].letters == [1, 2, 3, 0]
 }
 
@@ -37,7 +50,7 @@ test "links, the cursor and the scroll take one cycle each, and an empty text ta
   writer.queue(0, :link(0, none))
   writer.queue(0, :cursor(at(2, 3)))
   writer.queue(0, :scroll(scroll))
-  for now in 0..5 { expect writer.step(edit memory, now) == (now < 4) }
+  expect writer.land_all(edit memory) == [0, 0, 0, 0]
   expect memory.rows.map(row => row.next) == [none, 2, 0]
   expect memory.cursor == at(2, 3) and memory.scroll == scroll
 }
@@ -50,8 +63,10 @@ test "setting, replacing or clearing the span takes one cycle, and changes nothi
     none,
   ]
   for span in spans { writer.queue(0, :plain_span(span)) }
-  for now, span in spans {
-    expect writer.step(edit memory, now) and memory == Memory { ..Memory.new(small), span }
+  for span in spans {
+    expect writer.next_due() == 0
+    writer.land_word(edit memory)
+    expect memory == Memory { ..Memory.new(small), span }
   }
 
   expect writer.pending() == 0

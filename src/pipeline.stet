@@ -26,7 +26,8 @@ internal data Progress { row: Int?, fetched: Size, shaped: Size }
 // What the beam finds when it comes to a row of the screen.
 internal type Arrival = ready | past_last_row | late(Progress)
 
-type Link = unread | leads_to(Int?)
+// The work on a row whose link has been read, and leads to `next`.
+data Filling { next: Int?, fetched: Size = 0, shaper: Shaper }
 
 internal type Pipeline {
   automaton: Automaton,
@@ -40,12 +41,11 @@ internal type Pipeline {
   pub readonly reached: Size = 0,
   pub readonly open: Size = 0,
 
-  // The row that's being prepared. `row` is none once the links have run out.
+  // The row that's being prepared. `row` is none once the links have run out, and `filling` is
+  // none until its link has been read.
   pub readonly screen_row: Size = 0,
   pub readonly row: Int? = none,
-  link: Link = :unread,
-  fetched: Size = 0,
-  shaper: Shaper,
+  filling: Filling? = none,
 
   // For claims: the font's joins, and this frame's top row and what has been read from there on.
   pub readonly rules: ProofOnly<List<Rule>>,
@@ -65,7 +65,6 @@ internal fn Pipeline.new(font: Font, row_length: Size) -> Pipeline {
     automaton: Automaton.new(font),
     forms: font.forms,
     buffers: [buffer, buffer],
-    shaper: Shaper.new(row_length, none, none),
     rules: proof_only(font.rules),
   }
 }
@@ -113,14 +112,14 @@ internal fn Pipeline.run(edit self, memory: Memory, cycles: Size, has_memory: Bo
     invariant has_memory or @fetches == old @fetches
 
     spec before = @fetches
-    match @link {
-      :unread => {
+    match @filling {
+      none => {
         if not has_memory { return }
         @read_link(memory, row)
         proof additions_add_up(memory, old @fetches, before, @fetches)
         left -= 1
       }
-      :leads_to(next) => {
+      some(Filling { next, .. }) => {
         finished_in = @fill(memory.rows[row].letters, left, has_memory)
         prove adds_only_from(memory, before, @fetches)
         proof additions_add_up(memory, old @fetches, before, @fetches)
@@ -133,7 +132,7 @@ internal fn Pipeline.run(edit self, memory: Memory, cycles: Size, has_memory: Bo
 }
 
 fn Pipeline.read_link(edit self, memory: Memory, row: Int) {
-  proved require @is_sound() and @link is :unread and @row == row and @screen_row < @open
+  proved require @is_sound() and @filling is none and @row == row and @screen_row < @open
   claim @is_sound() and @has_run_from(old self)
   claim adds_only_from(memory, old @fetches, @fetches)
 
@@ -142,50 +141,51 @@ fn Pipeline.read_link(edit self, memory: Memory, row: Int) {
   if @screen_row < @reached {
     @start_row(@screen_row + 1, next)
   } else {
-    @link = :leads_to(next)
     edit buffer = @buffers[@screen_row % 2]
     buffer.cursor = if @cursor is some(place) and place.row == row { place.column } else { none }
     span = if @span?.row == row { @span } else { none }
-    @shaper = Shaper.new(buffer.cells.size, buffer.cursor, span)
+    @filling = Filling { next, shaper: Shaper.new(buffer.cells.size, buffer.cursor, span) }
   }
 }
 
 // Fetches and shapes side by side. If that finishes the row, returns how many cycles it took. The
 // shaper only sees the letters that were fetched in earlier cycles.
 fn Pipeline.fill(edit self, letters: [Tile], cycles: Size, has_memory: Bool) -> Size? {
-  proved require @is_sound() and @link is :leads_to(_)
+  spec had = (old self).fetched()
+
+  proved require @is_sound() and @filling is not none
   claim if result is some(used) { used >= 1 }
   claim if result is none { @is_filling() } else { @holds(@screen_row) }
   claim identical(self, Pipeline {
     ..old self,
     buffers: @buffers,
-    fetched: @fetched,
-    shaper: @shaper,
+    filling: @filling,
     fetches: @fetches,
   })
 
   claim @buffers[1 - @screen_row % 2] == (old @buffers)[1 - @screen_row % 2]
     and @row_length() == (old self).row_length()
-  claim old @fetched <= @fetched <= letters.size and (has_memory or @fetched == old @fetched)
-  claim @fetches == with_letters(old @fetches, letters[old @fetched..@fetched])
+  claim had <= @fetched() <= letters.size and (has_memory or @fetched() == had)
+  claim @fetches == with_letters(old @fetches, letters[had..@fetched()])
 
+  edit filling = @filling else panic("the row's link has been read")
   edit buffer = @buffers[@screen_row % 2]
   length = buffer.cells.size
-  before = @fetched
+  before = filling.fetched
 
   // Nothing is written during these cycles, so their letters can be copied at once.
   after = if has_memory { min(before + cycles, length) } else { before }
   buffer.cells[before..after].copy_from(letters[before..after])
-  @fetched = after
+  filling.fetched = after
   @fetches = proof_only(with_letters(@fetches, letters[before..after]))
   spec known = @fetches[@screen_row].letters
 
   // A local copy stays in registers.
-  var shaper = @shaper
+  var shaper = filling.shaper
   for cycle in 0..cycles {
     invariant shaper.is_shaping(@automaton, @rules, @forms, known, buffer.cells)
-      and shaper.cursor == @shaper.cursor
-      and shaper.span == @shaper.span
+      and shaper.cursor == filling.shaper.cursor
+      and shaper.span == filling.shaper.span
 
     if shaper.is_waiting(after) { break }
     shaper.step(@automaton, @forms, edit buffer.cells, min(before + cycle, after))
@@ -195,7 +195,7 @@ fn Pipeline.fill(edit self, letters: [Tile], cycles: Size, has_memory: Bool) -> 
     }
   }
 
-  @shaper = shaper
+  filling.shaper = shaper
   none
 }
 
@@ -222,8 +222,9 @@ internal fn Pipeline.arrive(edit self) -> Arrival {
   if @row is none { return :past_last_row }
 
   row = if @screen_row == wanted { @row } else { none }
-  progress = Progress { row, fetched: @fetched, shaped: @shaper.settled }
-  if @link is :leads_to(next) { @start_row(@screen_row + 1, next) }
+  filling = @filling else return :late(Progress { row, fetched: 0, shaped: 0 })
+  progress = Progress { row, fetched: filling.fetched, shaped: filling.shaper.settled }
+  @start_row(@screen_row + 1, filling.next)
   :late(progress)
 }
 
@@ -241,14 +242,14 @@ internal fn Pipeline.leave(edit self) {
 fn Pipeline.start_row(edit self, screen_row: Size, row: Int?) {
   @screen_row = screen_row
   @row = row
-  @link = :unread
-  @fetched = 0
-  @shaper = Shaper.new(@buffers[0].cells.size, none, none)
+  @filling = none
 }
 
 // The claims above use these definitions, which are never compiled.
 
 internal spec fn Pipeline.row_length(self) -> Int { @buffers[0].cells.size }
+
+spec fn Pipeline.fetched(self) -> Int { @filling?.fetched else 0 }
 
 // Whether the rows that have been read follow the links, each that's waiting for the beam is whole
 // in its buffer, and the one after those is on its way.
@@ -257,12 +258,10 @@ internal spec fn Pipeline.is_sound(self) -> Bool {
     and follow_links(@top, @fetches)
     and @row == linked_row(@top, @fetches, @screen_row)
     and (every screen_row in @reached..@screen_row { @holds(screen_row) })
-    and match @link {
-      :unread => @fetches.size == @screen_row and @fetched == 0
-      :leads_to(next) => @reached <= @screen_row < @open
-        and @fetches.size == @screen_row + 1
-        and @fetches[@screen_row].next == next
-        and @is_filling()
+    and if @filling is none {
+      @fetches.size == @screen_row
+    } else {
+      @reached <= @screen_row < @open and @fetches.size == @screen_row + 1 and @is_filling()
     }
 }
 
@@ -285,14 +284,16 @@ internal spec fn Pipeline.holds(self, screen_row: Int) -> Bool {
 
 // Whether the shaper is on its way to that, for the row that's being prepared.
 spec fn Pipeline.is_filling(self) -> Bool {
+  Filling { next, fetched, shaper } = @filling else return false
   fetch = @fetches.get(@screen_row) else return false
   buffer = @buffers[@screen_row % 2]
   buffer.cursor == cursor_in(@cursor, fetch.row)
-    and @shaper.cursor == buffer.cursor
-    and @shaper.span == span_in(@span, fetch.row)
-    and @shaper.row_length == buffer.cells.size
-    and fetch.letters.size == @fetched <= buffer.cells.size
-    and @shaper.is_shaping(@automaton, @rules, @forms, fetch.letters, buffer.cells)
+    and next == fetch.next
+    and shaper.cursor == buffer.cursor
+    and shaper.span == span_in(@span, fetch.row)
+    and shaper.row_length == buffer.cells.size
+    and fetch.letters.size == fetched <= buffer.cells.size
+    and shaper.is_shaping(@automaton, @rules, @forms, fetch.letters, buffer.cells)
 }
 
 // Whether this is later in the same frame. Rows that were done with stay as they were read, and

@@ -27,7 +27,7 @@ fn Pipeline.run_for(edit self, cycles: Int, has_memory: Bool = true) {
 test "it follows the links, and never gets more than two rows ahead" {
   var pipeline = started()
   pipeline.run_for(99)
-  expect pipeline.screen_row == 2 and pipeline.link == :unread
+  expect pipeline.screen_row == 2 and pipeline.filling is none
   expect pipeline.arrive() == :ready
   pipeline.run_for(99)
   expect pipeline.buffer(0).cells == [2, 1] and pipeline.buffer(1).cells == [3, 4]

@@ -189,7 +189,7 @@ fn Pipeline.fill(edit self, letters: [Tile], cycles: Size, has_memory: Bool) -> 
 
     if shaper.is_waiting(after) { break }
     shaper.step(@automaton, @forms, edit buffer.cells, min(before + cycle, after))
-    if shaper.settled == length {
+    if shaper.shaped == length {
       proof finished_row_is_right(shaper, @automaton, @rules, @forms, known, buffer.cells)
       return cycle + 1
     }
@@ -223,7 +223,7 @@ internal fn Pipeline.arrive(edit self) -> Arrival {
 
   row = if @screen_row == wanted { @row } else { none }
   filling = @filling else return :late(Progress { row, fetched: 0, shaped: 0 })
-  progress = Progress { row, fetched: filling.fetched, shaped: filling.shaper.settled }
+  progress = Progress { row, fetched: filling.fetched, shaped: filling.shaper.shaped }
   @start_row(@screen_row + 1, filling.next)
   :late(progress)
 }

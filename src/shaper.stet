@@ -5,7 +5,7 @@
 // the longest join that it passed, or else one plain letter, and goes back to the cell after that.
 //
 // A shape is settled as if the word ended there. If a stroke fits between it and the shape before,
-// that takes one more cycle, in which both get their forms.
+// both get their forms. That costs one more cycle, and the shape isn't shaped until it has passed.
 //
 // No join or stroke reaches the cursor's cell or the plain span, so each of those cells is settled
 // in one cycle.
@@ -32,8 +32,13 @@ pub type Shaper {
   pub readonly cursor: Size?,
   pub readonly span: Span?,
 
-  // The cells before this one have their final tiles.
-  pub readonly settled: Size = 0,
+  // The cells before this one have been drawn. The last shape among them is drawn again if a stroke
+  // leaves it for the next, and the others are final.
+  settled: Size = 0,
+
+  // How many cells count as shaped. It's `settled`, except that it lags a shape behind until the
+  // cycle for a stroke into that shape has passed.
+  pub readonly shaped: Size = 0,
 
   // Joins and strokes stay in resumed..stop, the stretch around settled that has neither the cursor
   // nor the span. It's kept so that most cycles needn't look at those.
@@ -45,9 +50,8 @@ pub type Shaper {
   state: State = start,
   longest: Match? = none,
 
-  // The shape that ends at settled, and whether this cycle is the one for a stroke that leaves it.
+  // The shape that ends at settled.
   last: Settled? = none,
-  is_connecting: Bool = false,
 }
   // The stretch is clear, and as long as it can be.
   claim is_clear(@cursor, @span, @resumed, @stop)
@@ -55,7 +59,7 @@ pub type Shaper {
   claim @stop == @row_length or not is_clear(@cursor, @span, @stop, @stop + 1)
 
   // A join lies within the letters that were looked at, which lie within the stretch.
-  claim @resumed <= @settled <= @probe <= @stop <= @row_length
+  claim @resumed <= @shaped <= @settled <= @probe <= @stop <= @row_length
   claim if @longest is some(join) { 1 <= join.size <= @probe - @settled }
 
   // The last shape only has the cursor's cell, or one of the span's, if that's all of it.
@@ -65,7 +69,7 @@ pub type Shaper {
   }
 
 pub fn Shaper.new(row_length: Size, cursor: Size?, span: Span?) -> Shaper {
-  claim result.row_length == row_length and result.settled == 0
+  claim result.row_length == row_length and result.shaped == result.settled == 0
   claim result.cursor == cursor and result.span == span
   claim every automaton: Automaton, cells: List<Tile> { result.has_read(automaton, cells) }
   claim every automaton: Automaton, rules: List<Rule>, forms: Forms, cells: List<Tile> {
@@ -75,8 +79,10 @@ pub fn Shaper.new(row_length: Size, cursor: Size?, span: Span?) -> Shaper {
   Shaper { row_length, cursor, span, stop: next_stop(0, row_length, cursor, span) }
 }
 
-// Whether the next cell to look at has yet to be fetched.
-pub fn Shaper.is_waiting(self, fetched: Size) -> Bool { fetched <= @probe < @row_length }
+// Whether it can do nothing until another letter has been fetched.
+pub fn Shaper.is_waiting(self, fetched: Size) -> Bool {
+  fetched <= @probe < @row_length and @shaped == @settled
+}
 
 // The first cell from this one on that has to be plain, or else the row's end.
 fn next_stop(from: Size, row_length: Size, cursor: Size?, span: Span?) -> Size {
@@ -98,7 +104,7 @@ pub inline fn Shaper.step(
   edit cells: [Tile],
   fetched: Size,
 ) {
-  require cells.size == @row_length, @settled < @row_length
+  require cells.size == @row_length, @shaped < @row_length
 
   // Only the cells that it settles and those of the shape before them change, and never the one
   // under the cursor or one in the span.
@@ -116,15 +122,15 @@ pub inline fn Shaper.step(
   claim if not is_clear(@cursor, @span, old @settled, @settled) { @settled == old @settled + 1 }
 
   // Such a cell takes one cycle, once it has been fetched.
-  claim if not is_clear(@cursor, @span, old @settled, old @settled + 1) {
-    @settled == if old @settled < fetched { old @settled + 1 } else { old @settled }
+  claim if not is_clear(@cursor, @span, old @shaped, old @shaped + 1) {
+    @shaped == if old @shaped < fetched { old @shaped + 1 } else { old @shaped }
   }
 
   // Unless it has to wait, it gets on.
   claim (old self).is_waiting(fetched)
     or @settled > old @settled
     or @probe > old @probe
-    or (@is_connecting and not old @is_connecting)
+    or @shaped > old @shaped
 
   // What it settles gets the first stroke that fits, and both shapes get their forms.
   claim if @settled == old @settled {
@@ -159,6 +165,12 @@ pub inline fn Shaper.step(
 
   if @is_waiting(fetched) { return }
 
+  // A stroke that was just drawn takes this cycle.
+  if @shaped < @settled {
+    @shaped = @settled
+    return
+  }
+
   // The row's end, the cursor and the span all act as a letter that's in no join.
   if @probe < @stop and automaton.next(@state, cells[@probe]) is some(state) {
     @state = state
@@ -180,6 +192,7 @@ pub inline fn Shaper.step(
   }
 }
 
+// Draws the longest join that it passed, or else one plain letter, and moves on to the next cell.
 inline fn Shaper.settle(edit self, forms: Forms, edit cells: [Tile]) {
   proved require @settled < @row_length
 
@@ -192,11 +205,6 @@ inline fn Shaper.settle(edit self, forms: Forms, edit cells: [Tile]) {
       and @last is some(last)
       and @resumed < @settled < @stop
       and forms.connect(last.shape, last.left, shape.first_tile) is some(connection) {
-    if not @is_connecting {
-      @is_connecting = true
-      return
-    }
-
     left = connection.stroke
     draw(edit cells, last.from, @settled, connection.left_tile)
     draw(edit cells, @settled, end, connection.right_tile)
@@ -205,7 +213,8 @@ inline fn Shaper.settle(edit self, forms: Forms, edit cells: [Tile]) {
   }
 
   @last = Settled { from: @settled, shape: shape.first_tile, left }
-  (@settled, @probe, @state, @longest, @is_connecting) = (end, end, start, none, false)
+  if left is none { @shaped = end }
+  (@settled, @probe, @state, @longest) = (end, end, start, none)
   if end > @stop {
     (@resumed, @stop) = (end, next_stop(end, @row_length, @cursor, @span))
   }

@@ -25,7 +25,7 @@ fn shaped(joins: [Str], text: Str, cursor: Size? = none) -> Text {
 
   automaton = Automaton.new(font)
   var cells = tiles_of(font, text), shaper = Shaper.new(text.size, cursor, none)
-  while shaper.settled < text.size { shaper.step(automaton, font.forms, edit cells, text.size) }
+  while shaper.shaped < text.size { shaper.step(automaton, font.forms, edit cells, text.size) }
   cells.map(tile => names[tile]).join("")
 }
 
@@ -61,9 +61,9 @@ test "the shaper waits for a letter that could make a longer join" {
   automaton = Automaton.new(font)
   var cells = tiles_of(font, "ff "), shaper = Shaper.new(3, none, none)
   for _ in 0..9 { shaper.step(automaton, font.forms, edit cells, 2) }
-  expect shaper.settled == 0
+  expect shaper.shaped == 0
 
   cells[2] = tiles_of(font, "i")[0]
   for _ in 0..2 { shaper.step(automaton, font.forms, edit cells, 3) }
-  expect shaper.settled == 3 and cells[0] == font.rules[1].first_tile
+  expect shaper.shaped == 3 and cells[0] == font.rules[1].first_tile
 }

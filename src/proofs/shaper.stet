@@ -146,7 +146,7 @@ pub proof fn finished_row_is_right(
   spec row = Lettering { rules, letters, cursor: shaper.cursor, span: shaper.span }
 
   require shaper.is_shaping(automaton, rules, forms, letters, cells),
-    shaper.settled == shaper.row_length
+    shaper.shaped == shaper.row_length
 
   // is_shaping only speaks of rows that code could hold, and a lemma's lists may be longer.
   require letters.size <= 1 << 48

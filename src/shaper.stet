@@ -10,7 +10,7 @@
 // No join or stroke reaches the cursor's cell or the plain span, so each of those cells is settled
 // in one cycle.
 
-part proofs/shaper
+part terms/shaper, proofs/shaper
 
 import ./automaton { Automaton, State, start }
 import ./font { Rule }
@@ -106,51 +106,12 @@ pub inline fn Shaper.step(
 ) {
   require cells.size == @row_length, @shaped < @row_length
 
-  // Only the cells that it settles and those of the shape before them change, and never the one
-  // under the cursor or one in the span.
-  claim old @settled <= @settled and @row_length == old @row_length
-  claim @cursor == old @cursor and @span == old @span
-  claim every column in 0..cells.size {
-    if not is_clear(@cursor, @span, column, column + 1)
-        or @settled == old @settled
-        or not ((old self).last_start() <= column < @settled) {
-      cells[column] == (old cells)[column]
-    }
-  }
+  // It moves along its row, behind the fetch unit, and only stands still to wait for a letter.
+  claim @goes_on_from(old self, fetched) and @keeps_time_after(old self, fetched)
 
-  // The cursor's cell is settled by itself, and so is each of the span's.
-  claim if not is_clear(@cursor, @span, old @settled, @settled) { @settled == old @settled + 1 }
-
-  // Such a cell takes one cycle, once it has been fetched.
-  claim if not is_clear(@cursor, @span, old @shaped, old @shaped + 1) {
-    @shaped == if old @shaped < fetched { old @shaped + 1 } else { old @shaped }
-  }
-
-  // Unless it has to wait, it gets on.
-  claim (old self).is_waiting(fetched)
-    or @settled > old @settled
-    or @probe > old @probe
-    or @shaped > old @shaped
-
-  // What it settles gets the first stroke that fits, and both shapes get their forms.
-  claim if @settled == old @settled {
-    @last == old @last
-  } else {
-    @has_drawn(old self, forms, old cells, cells)
-  }
-
-  // It never gets ahead of the fetch unit.
-  claim @probe <= max(old @probe, fetched)
-
-  // What it settles is the longest join that the automaton has for the letters there, whatever
-  // letters have yet to be fetched.
-  claim every letters: List<Tile> {
-    if (old self).has_read(automaton, letters) and (old self).sees(letters, old cells, fetched) {
-      @has_read(automaton, letters)
-        and (@settled == old @settled
-          or (old self).is_longest(automaton, letters, @last?.shape, @settled))
-    }
-  }
+  // If it settles a shape, that's the longest join there, and it's drawn with the right strokes.
+  claim @settles_longest_after(old self, automaton, old cells, fetched)
+  claim @draws_settled_after(old self, forms, old cells, cells)
 
   // So it stays on its way to the row that the font's joins call for.
   claim every rules: List<Rule>, known: List<Tile> {
@@ -222,111 +183,4 @@ inline fn Shaper.settle(edit self, forms: Forms, edit cells: [Tile]) {
 
 inline fn draw(edit cells: [Tile], from: Size, to: Size, first_tile: Tile) {
   for column in from..to { cells[column] = u32(first_tile + column - from) }
-}
-
-// The claims above use these definitions, which are never compiled.
-
-// Whether the settled cells are right for every row that begins with the letters that were known,
-// and the rest of those letters are still in their cells.
-pub spec fn Shaper.is_shaping(
-  self,
-  automaton: Automaton,
-  rules: [Rule],
-  forms: Forms,
-  known: [Tile],
-  cells: [Tile],
-) -> Bool {
-  opaque
-  @probe <= known.size <= @row_length
-    and cells.size == @row_length
-    and (every column in @settled..known.size { cells[column] == known[column] })
-    and every letters: List<Tile> {
-      if letters.size == @row_length and known.is_prefix_of(letters) {
-        @has_read(automaton, letters)
-          and @has_settled(Lettering { rules, letters, cursor: @cursor, span: @span }, forms, cells)
-      }
-    }
-}
-
-spec fn Shaper.last_start(self) -> Int { @last?.from else @settled }
-
-// Whether the row's next shape starts right after the settled cells, and those have the row's
-// tiles, except that the last shape has no stroke on its right yet.
-spec fn Shaper.has_settled(self, row: Lettering, forms: Forms, cells: [Tile]) -> Bool {
-  last = @last else return @settled == 0
-  row.shape_start(@settled) == @settled
-    and @settled <= cells.size
-    and last.from == row.shape_start(@settled - 1)
-    and last.shape == row.shape_at(last.from)
-    and last.left == stroke_into(row, forms, last.from)
-    and (every column in 0..last.from { cells[column] == shown_tile(row, forms, column) })
-    and last.is_drawn(forms, none, cells, @settled)
-}
-
-// Whether a shape's cells, up to `end`, have its form with this stroke on its right.
-spec fn Settled.is_drawn(self, forms: Forms, right: Stroke?, cells: [Tile], end: Int) -> Bool {
-  first_tile = first_tile_of(forms, FormKey { shape: @shape, left: @left, right })
-  end <= cells.size and every column in @from..end { cells[column] == first_tile + column - @from }
-}
-
-// Whether one more shape has been drawn since `before`, and is connected if a stroke fits.
-spec fn Shaper.has_drawn(
-  self,
-  before: Shaper,
-  forms: Forms,
-  old_cells: [Tile],
-  cells: [Tile],
-) -> Bool {
-  last = @last else return false
-  has_stroke = match before.last {
-    some(earlier) if is_clear(@cursor, @span, last.from - 1, last.from + 1) =>
-      last.left == first_fit(forms, earlier.shape, earlier.left, last.shape)
-    else => last.left is none
-  }
-
-  has_stroke
-    and last.from == before.settled
-    and last.is_drawn(forms, none, cells, @settled)
-    and if last.left is none {
-      every column in 0..last.from { cells.get(column) == old_cells.get(column) }
-    } else {
-      before.last is some(earlier) and earlier.is_drawn(forms, last.left, cells, last.from)
-    }
-}
-
-// Whether the cells that it may look at have these letters.
-spec fn Shaper.sees(self, letters: [Tile], cells: [Tile], fetched: Int) -> Bool {
-  letters.size == cells.size and every column in @settled..min(max(@probe, fetched), cells.size) {
-    cells[column] == letters[column]
-  }
-}
-
-// Whether state and longest are right for the letters that have been looked at.
-spec fn Shaper.has_read(self, automaton: Automaton, cells: [Tile]) -> Bool {
-  matched = @settled + (@longest?.size else 0)
-  automaton.state_after(cells, @settled, @probe) == @state
-    and (if @longest is some(join) {
-      automaton.join_of(cells, @settled, matched) == join.first_tile
-    })
-    and every end in matched + 1..=@probe { automaton.join_of(cells, @settled, end) is none }
-}
-
-// Whether the shape from settled up to `end` is a whole join, or else one plain letter, and every
-// longer join that starts there would cover the cursor or a cell of the span.
-spec fn Shaper.is_longest(
-  self,
-  automaton: Automaton,
-  letters: [Tile],
-  shape: Tile?,
-  end: Int,
-) -> Bool {
-  is_whole = match automaton.join_of(letters, @settled, end) {
-    some(first_tile) if is_clear(@cursor, @span, @settled, @settled + 1) => shape == first_tile
-    else => end == @settled + 1 and shape == letters.get(@settled)
-  }
-
-  is_whole and every further in end + 1..=letters.size {
-    automaton.join_of(letters, @settled, further) is none
-      or not is_clear(@cursor, @span, @settled, further)
-  }
 }

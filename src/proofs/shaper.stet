@@ -63,7 +63,7 @@ proof fn last_shape_is_shown(row: Lettering, forms: Forms, last: Settled, cells:
   shapes.shapes_abut(row, last.from)
 }
 
-// This requires what Shaper.step claims of one cycle.
+// A cycle that does what Shaper.step claims keeps the shaper on its way to the right row.
 proof fn step_keeps_shaping(
   before: Shaper,
   after: Shaper,
@@ -76,36 +76,9 @@ proof fn step_keeps_shaping(
   fetched: Int,
 ) {
   require automaton.has_joins(rules), before.is_shaping(automaton, rules, forms, known, old_cells)
-  require fetched <= known.size,
-    after.probe <= max(before.probe, fetched),
-    cells.size == old_cells.size
-  require before.settled <= after.settled,
-    after.row_length == before.row_length,
-    after.cursor == before.cursor,
-    after.span == before.span
-  require every column in 0..cells.size {
-    if after.settled == before.settled or not (before.last_start() <= column < after.settled) {
-      cells[column] == old_cells[column]
-    }
-  }
-
-  require if after.settled == before.settled {
-    after.last == before.last
-  } else {
-    after.has_drawn(before, forms, old_cells, cells)
-  }
-
-  require if not is_clear(before.cursor, before.span, before.settled, after.settled) {
-    after.settled == before.settled + 1
-  }
-
-  require every letters: List<Tile> {
-    if before.has_read(automaton, letters) and before.sees(letters, old_cells, fetched) {
-      after.has_read(automaton, letters)
-        and (after.settled == before.settled
-          or before.is_longest(automaton, letters, after.last?.shape, after.settled))
-    }
-  }
+  require fetched <= known.size, after.goes_on_from(before, fetched)
+  require after.settles_longest_after(before, automaton, old_cells, fetched)
+  require after.draws_settled_after(before, forms, old_cells, cells)
 
   claim after.is_shaping(automaton, rules, forms, known, cells)
 

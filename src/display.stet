@@ -1,7 +1,7 @@
 // The console as a whole. It moves the beam, and hands out each memory cycle: to the dot shifter in
 // its fixed slots, or else to the writer if a write is due, or else to the fetch unit.
 
-part proofs/display
+part terms/display, proofs/display
 
 import ./dots { is_blank, is_lit, is_window, row_dot, shaped_dot }
 import ./fetches { Fetch, adds_only_from, cursor_in, follow_links, linked_row, span_in }
@@ -167,10 +167,7 @@ pub fn Display.scan(edit self, beam: fn(Size, [u8])) -> List<LateRow> {
   claim never uses Pipeline.run except [Display.run_pipeline]
 
   // No write is lost or moved, and if one is due when the frame starts, the writer gets on.
-  claim @keeps_writes_of(old self)
-  claim if (old self).is_between_frames() and (old self).has_word_due() and @has_free_cycles() {
-    old @landed.size < @landed.size
-  }
+  claim @serves_writes_of(old self, (old self).is_between_frames() and @has_free_cycles())
 
   picture_start = @line_start(@frame_number, 0)
 
@@ -193,13 +190,12 @@ pub fn Display.scan(edit self, beam: fn(Size, [u8])) -> List<LateRow> {
 
   var late_rows = List<LateRow>()
   for screen_row in 0..screen_rows {
-    invariant @keeps_writes_of(old self)
+    invariant @serves_writes_of(
+      old self,
+      (old self).is_between_frames()
+        and (@screen.blank_lines > 0 or (screen_row > 0 and @screen.line_gap > 0)),
+    )
     invariant @now == picture_start + @lines_above(screen_row, scroll) * @screen.line_cycles()
-    invariant if (old self).is_between_frames()
-        and (old self).has_word_due()
-        and @has_free_cycles() {
-      old @landed.size < @landed.size or (screen_row == 0 and @screen.line_gap > 0)
-    }
 
     invariant @pipeline.reached == screen_row and @lines.size == @lines_above(screen_row, scroll)
     invariant are_top_down(late_rows) and every late in late_rows {
@@ -239,37 +235,22 @@ fn Display.scan_row(
   claim @pipeline.goes_on_from(old @pipeline) and @pipeline.reached == screen_row + 1
   claim (old @lines).is_prefix_of(@lines) and @lines.size == old @lines.size + count
   claim every y in old @lines.size..@lines.size {
-    if is_ready {
-      (old self).shows(screen_row, scroll, y, @lines[y])
-    } else {
-      is_blank(@lines[y], @shifter.line_width)
-    }
+    (old self).is_line_of(screen_row, is_ready, scroll, y, @lines[y])
   }
 
-  claim @keeps_writes_of(old self)
   claim @now == old @now + count * @screen.line_cycles()
-  claim if count > 0 and @screen.line_gap > 0 and (old self).has_word_due() {
-    old @landed.size < @landed.size
-  }
+  claim @serves_writes_of(old self, count > 0 and @screen.line_gap > 0)
 
   top = screen_row * @font.cell.height - scroll.down
   end = min(top + @font.cell.height, @height())
   for y in max(top, 0)..end {
-    invariant @keeps_writes_of(old self)
     invariant @now == old @now + (y - max(top, 0)) * @screen.line_cycles()
-    invariant if y > max(top, 0) and @screen.line_gap > 0 and (old self).has_word_due() {
-      old @landed.size < @landed.size
-    }
-
+    invariant @serves_writes_of(old self, y > max(top, 0) and @screen.line_gap > 0)
     invariant @pipeline.goes_on_from(old @pipeline) and @pipeline.reached == screen_row + 1
     invariant if is_ready and y < end { @pipeline.keeps(screen_row) }
     invariant (old @lines).is_prefix_of(@lines) and @lines.size == old @lines.size + y - max(top, 0)
     invariant every above in old @lines.size..@lines.size {
-      if is_ready {
-        (old self).shows(screen_row, scroll, above, @lines[above])
-      } else {
-        is_blank(@lines[above], @shifter.line_width)
-      }
+      (old self).is_line_of(screen_row, is_ready, scroll, above, @lines[above])
     }
 
     @make_line(screen_row, is_ready, scroll, y - top)
@@ -291,11 +272,7 @@ inline fn Display.make_line(
   proved require @allows(scroll) and 0 <= y_in_row < @font.cell.height
   proved require if is_ready { @pipeline.keeps(screen_row) }
   claim identical(self, Display { ..old self, shifter: @shifter })
-  claim if is_ready {
-    @shows(screen_row, scroll, y, @shifter.line())
-  } else {
-    is_blank(@shifter.line(), @shifter.line_width)
-  }
+  claim @is_line_of(screen_row, is_ready, scroll, y, @shifter.line())
 
   if is_ready {
     buffer = @pipeline.buffer(screen_row)
@@ -329,8 +306,8 @@ fn Display.report(self, screen_row: Size, progress: Progress) -> LateRow {
 
 // Runs the cycles of a line of the picture. A row's last line frees its buffer before the gap.
 inline fn Display.run_line_cycles(edit self, is_last: Bool) {
-  claim @now == old @now + @screen.line_cycles() and @keeps_writes_of(old self)
-  claim if @screen.line_gap > 0 and (old self).has_word_due() { old @landed.size < @landed.size }
+  claim @now == old @now + @screen.line_cycles()
+  claim @serves_writes_of(old self, @screen.line_gap > 0)
   claim @pipeline.goes_on_from(old @pipeline) and @pipeline.reached == old @pipeline.reached
   claim is_last or @pipeline.has_run_from(old @pipeline)
 
@@ -350,21 +327,13 @@ fn Display.run_shifter_cycles(edit self) {
 // The writer takes a cycle if a write is due. The fetch unit gets all of those before that at once.
 fn Display.run_free_cycles(edit self, count: Size) {
   claim @now == old @now + count and @pipeline.has_run_from(old @pipeline)
-  claim @keeps_writes_of(old self)
-  claim if count > 0 and (old self).has_word_due() { old @landed.size < @landed.size }
+  claim @serves_writes_of(old self, count > 0)
 
   end = @now + count
   while @now < end {
     decreases end - @now
-
-    // So far, the beam has stayed on its row.
     invariant old @now <= @now <= end and @pipeline.has_run_from(old @pipeline)
-
-    // No write has been lost or moved.
-    invariant @keeps_writes_of(old self)
-
-    // If a write was due, it got the first cycle.
-    invariant if old @now < @now and (old self).has_word_due() { old @landed.size < @landed.size }
+    invariant @serves_writes_of(old self, old @now < @now)
 
     start = @now
     due = @writer.next_due() else end
@@ -391,88 +360,4 @@ inline fn Display.run_writer(edit self) {
   @writer.land_word(edit @memory)
   @landed = proof_only(@landed + [(old @writer).words()[0]])
   @now += 1
-}
-
-// The claims above use these definitions, which are never compiled.
-
-// Whether a line of the picture is what the designer should see there.
-spec fn Display.is_right(self, y: Int, line: [u8], scroll: Scroll, late_rows: [LateRow]) -> Bool {
-  screen_row = (y + scroll.down) / @font.cell.height
-  rows = @pipeline.fetches
-  has_no_row = rows.size <= screen_row and linked_row(@pipeline.top, rows, rows.size) is none
-  if has_no_row or late_rows.any(late => late.screen_row == screen_row) {
-    is_blank(line, @screen.columns * @font.cell.width)
-  } else {
-    @shows(screen_row, scroll, y, line)
-  }
-}
-
-// Whether a line shows the letters that were read for a row of the screen, moved by the scroll.
-spec fn Display.shows(self, screen_row: Int, scroll: Scroll, y: Int, line: [u8]) -> Bool {
-  fetch = @pipeline.fetches.get(screen_row) else return false
-  y_in_row = y + scroll.down - screen_row * @font.cell.height
-  fetch.letters.size == @screen.columns + @screen.extra_columns
-    and is_window(
-      line,
-      @screen.columns * @font.cell.width,
-      @font,
-      @lettering(fetch),
-      scroll.right,
-      y_in_row,
-    )
-}
-
-// Whether a report is of a row that's on the screen, and has the cycle of that row's first line.
-spec fn Display.names_row(self, late: LateRow, frame: Int, scroll: Scroll) -> Bool {
-  height = @screen.rows * @font.cell.height
-  y = @lines_above(late.screen_row, scroll)
-  lines = frame * (@screen.blank_lines + height) + @screen.blank_lines + y
-  late.frame == frame
-    and y < height
-    and late.deadline == lines * (@screen.columns + 1 + @screen.line_gap)
-}
-
-spec fn are_top_down(late_rows: [LateRow]) -> Bool {
-  every at in 1..late_rows.size { late_rows[at - 1].screen_row < late_rows[at].screen_row }
-}
-
-spec fn Display.lettering(self, fetch: Fetch) -> Lettering {
-  Lettering {
-    rules: @font.rules,
-    letters: fetch.letters,
-    cursor: cursor_in(@pipeline.cursor, fetch.row),
-    span: span_in(@pipeline.span, fetch.row),
-  }
-}
-
-spec fn Display.latched_memory(self) -> Memory { all_stored(@first_memory, @latched) }
-
-// The words of every write that was accepted, in the order that they land.
-spec fn Display.accepted(self) -> List<Word> { @landed + @writer.words() }
-
-// Whether it has the same words in the same order, and all that had landed still have.
-spec fn Display.keeps_writes_of(self, before: Display) -> Bool {
-  @accepted() == before.accepted() and before.landed.size <= @landed.size
-}
-
-spec fn Display.has_word_due(self) -> Bool {
-  @writer.words().first() is some(word) and word.due <= @now
-}
-
-spec fn Display.has_free_cycles(self) -> Bool { @screen.line_gap > 0 or @screen.blank_lines > 0 }
-
-spec fn Display.is_between_frames(self) -> Bool {
-  lines = @screen.blank_lines + @screen.rows * @font.cell.height
-  @now == @frame_number * (lines * (@screen.columns + 1 + @screen.line_gap))
-}
-
-// How many of the picture's lines are above a row of the screen.
-spec fn Display.lines_above(self, screen_row: Int, scroll: Scroll) -> Int {
-  min(max(screen_row * @font.cell.height - scroll.down, 0), @screen.rows * @font.cell.height)
-}
-
-// Whether a scroll cuts less than a whole row off the top, and stays within the rows' length.
-spec fn Display.allows(self, scroll: Scroll) -> Bool {
-  0 <= scroll.down < @font.cell.height
-    and 0 <= scroll.right <= @screen.extra_columns * @font.cell.width
 }

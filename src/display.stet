@@ -149,10 +149,7 @@ pub fn Display.scan(edit self, beam: fn(Size, [u8])) -> List<LateRow> {
   claim @frame_number == old @frame_number + 1
 
   // The scroll, the cursor and the span are those that memory had at one moment of this frame.
-  claim old @landed.size <= @latched.size
-  claim @pipeline.top == @latched_memory().scroll.top
-    and @pipeline.cursor == @latched_memory().cursor
-    and @pipeline.span == @latched_memory().span
+  claim @has_latched_since(old self)
 
   // Each line is a window on its shaped row, or else is blank because it's reported or has no row.
   claim @lines.size == @screen.rows * @font.cell.height
@@ -169,34 +166,15 @@ pub fn Display.scan(edit self, beam: fn(Size, [u8])) -> List<LateRow> {
   // No write is lost or moved, and if one is due when the frame starts, the writer gets on.
   claim @serves_writes_of(old self, (old self).is_between_frames() and @has_free_cycles())
 
-  picture_start = @line_start(@frame_number, 0)
-
-  // The scroll, the cursor and the span are latched once a frame, so the picture can't tear. That
-  // waits for the writer's first pause, so what's written at a frame's start shows in that frame.
-  while @now < picture_start and @writer.next_due() is some(due) and due <= @now {
-    decreases picture_start - @now
-    invariant @keeps_writes_of(old self)
-    invariant @now - old @now == @landed.size - old @landed.size
-
-    @run_writer()
-  }
-
-  scroll = @memory.scroll
-  cell_height = @font.cell.height
-  screen_rows = (@height() + scroll.down).ceil_div(cell_height)
-  @pipeline.start_frame(scroll.top, @memory.cursor, @memory.span, screen_rows)
-  (@latched, @lines) = (@landed, proof_only([]))
-  @run_free_cycles(picture_start - @now)
+  scroll = @run_blank_lines()
+  spec picture_start = @now
 
   var late_rows = List<LateRow>()
-  for screen_row in 0..screen_rows {
-    invariant @serves_writes_of(
-      old self,
-      (old self).is_between_frames()
-        and (@screen.blank_lines > 0 or (screen_row > 0 and @screen.line_gap > 0)),
-    )
-    invariant @now == picture_start + @lines_above(screen_row, scroll) * @screen.line_cycles()
+  for screen_row in 0..@rows_shown(scroll) {
+    spec had_free_cycle = @screen.blank_lines > 0 or (screen_row > 0 and @screen.line_gap > 0)
 
+    invariant @serves_writes_of(old self, (old self).is_between_frames() and had_free_cycle)
+    invariant @now == picture_start + @lines_above(screen_row, scroll) * @screen.line_cycles()
     invariant @pipeline.reached == screen_row and @lines.size == @lines_above(screen_row, scroll)
     invariant are_top_down(late_rows) and every late in late_rows {
       late.screen_row < screen_row and @names_row(late, @frame_number, scroll)
@@ -210,12 +188,48 @@ pub fn Display.scan(edit self, beam: fn(Size, [u8])) -> List<LateRow> {
 
     @scan_row(screen_row, arrival is :ready, scroll, beam)
     prove every y, line in @lines { @is_final(y, line, scroll, late_rows) } by {
-      row_of_line(y, scroll.down, cell_height, screen_row)
+      row_of_line(y, scroll.down, @font.cell.height, screen_row)
     }
   }
 
   @frame_number += 1
   late_rows
+}
+
+// Runs the lines before a frame's picture, and returns the scroll that's latched in them. The latch
+// waits for the writer's first pause, so what's written at a frame's start shows in that frame.
+fn Display.run_blank_lines(edit self) -> Scroll {
+  claim @now == @line_start(@frame_number, 0) and @frame_number == old @frame_number
+  claim @serves_writes_of(old self, (old self).is_between_frames() and @screen.blank_lines > 0)
+  claim @has_latched_since(old self) and result == @latched_memory().scroll and @allows(result)
+  claim @pipeline.reached == 0 and @lines.is_empty()
+
+  picture_start = @line_start(@frame_number, 0)
+  while @now < picture_start and @writer.next_due() is some(due) and due <= @now {
+    decreases picture_start - @now
+    invariant @keeps_writes_of(old self)
+    invariant @now - old @now == @landed.size - old @landed.size
+
+    @run_writer()
+  }
+
+  scroll = @latch()
+  @run_free_cycles(picture_start - @now)
+  scroll
+}
+
+// Reads the scroll, the cursor and the span, and starts the pipeline on the top row. That's done
+// once a frame, so the picture can't tear.
+fn Display.latch(edit self) -> Scroll {
+  scroll = @memory.scroll
+  @pipeline.start_frame(scroll.top, @memory.cursor, @memory.span, @rows_shown(scroll))
+  (@latched, @lines) = (@landed, proof_only([]))
+  scroll
+}
+
+// How many rows are on the screen, including any that its top or bottom edge cuts.
+fn Display.rows_shown(self, scroll: Scroll) -> Int {
+  (@height() + scroll.down).ceil_div(@font.cell.height)
 }
 
 // Runs the lines of one row of the screen. Each importer proves this again with its own closure, so

@@ -67,6 +67,15 @@ spec fn Display.lettering(self, fetch: Fetch) -> Lettering {
 
 spec fn Display.latched_memory(self) -> Memory { all_stored(@first_memory, @latched) }
 
+// Whether the pipeline has the top row, the cursor and the span that memory had at one moment since
+// `before`.
+spec fn Display.has_latched_since(self, before: Display) -> Bool {
+  before.landed.size <= @latched.size
+    and @pipeline.top == @latched_memory().scroll.top
+    and @pipeline.cursor == @latched_memory().cursor
+    and @pipeline.span == @latched_memory().span
+}
+
 // The words of every write that was accepted, in the order that they land.
 spec fn Display.accepted(self) -> List<Word> { @landed + @writer.words() }
 

@@ -273,7 +273,8 @@ fn Display.scan_row(
   }
 }
 
-// Has the shifter make one line of a row of the screen.
+// Has the shifter make one line of a row of the screen. It's `inline` only to save a call on every
+// line, which the compiler doesn't do by itself.
 inline fn Display.make_line(
   edit self,
   screen_row: Size,
@@ -319,7 +320,7 @@ fn Display.report(self, screen_row: Size, progress: Progress) -> LateRow {
 }
 
 // Runs the cycles of a line of the picture. A row's last line frees its buffer before the gap.
-inline fn Display.run_line_cycles(edit self, is_last: Bool) {
+fn Display.run_line_cycles(edit self, is_last: Bool) {
   claim @now == old @now + @screen.line_cycles()
   claim @serves_writes_of(old self, @screen.line_gap > 0)
   claim @pipeline.goes_on_from(old @pipeline) and @pipeline.reached == old @pipeline.reached
@@ -366,7 +367,7 @@ fn Display.run_pipeline(edit self, cycles: Size, has_memory: Bool) {
 }
 
 // Gives this cycle to the writer.
-inline fn Display.run_writer(edit self) {
+fn Display.run_writer(edit self) {
   proved require @has_word_due()
   claim @accepted() == (old self).accepted()
   claim @now == old @now + 1 and @landed.size == old @landed.size + 1

@@ -30,6 +30,8 @@ pub fn Automaton.new(font: Font) -> Automaton {
   for done, rule in font.rules {
     // Each state has one spelling, so marking it for a join gives no other letters that join.
     invariant automaton.is_tree() and automaton.has_joins(font.rules[..done])
+
+    // Each letter so far has added at most one state.
     invariant automaton.joins.size <= 1 + font.rules[..done].sum(each => each.letters.size)
 
     automaton.add_join(rule, proof_only(font.rules[..done]))

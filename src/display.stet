@@ -347,7 +347,11 @@ fn Display.run_free_cycles(edit self, count: Size) {
   end = @now + count
   while @now < end {
     decreases end - @now
+
+    // So far, the beam has stayed on its row.
     invariant old @now <= @now <= end and @pipeline.has_run_from(old @pipeline)
+
+    // If a write was due, it got the first cycle.
     invariant @serves_writes_of(old self, old @now < @now)
 
     start = @now

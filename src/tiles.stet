@@ -38,6 +38,7 @@ pub fn cut_bitmap(letters: Str, bitmap: [Text], cell: Cell, edit slices: List<Li
 
   first = u32(slices[0].size)
   for y, line in bitmap {
+    // The lines above this one have been cut.
     invariant every above in 0..y {
       (old slices)[above].is_prefix_of(slices[above])
         and slices[above].size == first + count

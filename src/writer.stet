@@ -126,11 +126,7 @@ fn tiles_of(text: Str, font: Font) -> List<Tile> fails WriteError {
   claim if succeeds { font.are_tiles_of(result, text.chars.remaining()) }
 
   var tiles = List<Tile>()
-  for done, letter in text.char_list() {
-    invariant font.are_tiles_of(tiles, text.char_list()[..done])
-
-    tiles.push(font.tile_of(letter) else fail :no_glyph(letter))
-  }
+  for letter in text.char_list() { tiles.push(font.tile_of(letter) else fail :no_glyph(letter)) }
 
   tiles
 }

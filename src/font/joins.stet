@@ -9,7 +9,6 @@ fn Font.add_joins(edit self, joins: [Join]) fails FontError {
   claim if succeeds { @has_just_joins(joins) }
 
   for done, join in joins {
-    invariant @only_adds_joins_to(old self)
     invariant (old self).can_add_joins(joins[..done]) and @has_just_joins(joins[..done])
 
     @add_join(join)

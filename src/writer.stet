@@ -119,7 +119,10 @@ internal fn Writer.land_word(edit self, edit memory: Memory) {
   @queue = proof_only(@queue[1..])
 }
 
-fn is_earlier(a: Job, b: Job) -> Bool { (a.due, a.order) < (b.due, b.order) }
+// Comparing two tuples would be slower, and the heap does this many times for each write.
+fn is_earlier(a: Job, b: Job) -> Bool {
+  if a.due != b.due { a.due < b.due } else { a.order < b.order }
+}
 
 fn tiles_of(text: Str, font: Font) -> List<Tile> fails WriteError {
   claim succeeds == every letter in text.chars.remaining() { font.has_glyph(letter) }

@@ -8,14 +8,15 @@
 3. No join or stroke passes either end of a row.
 4. Wherever the cursor's cell is drawn, I see the cursor, and the plain letter that it's on. No join
    covers that cell, even as its first or last, and no stroke enters or leaves it.
-5. Wherever a cell of the plain span is drawn, I see its plain letter, in its own cell, and no stroke
-   enters or leaves it.
+5. Wherever a cell of the plain span is drawn, I see its plain letter, in its own cell, and no
+   stroke enters or leaves it.
 6. Scrolling moves my picture by whole dots and changes no shape or form, even one cut by the
    screen's edge.
 7. From the left, two neighboring shapes share the first listed stroke that fits, whatever follows,
-   or else none. Each is drawn in the form with exactly its two sides' strokes, so no stroke dangles.
-8. A row is either drawn whole and in its place, or is blank, cursor included, and in the report. The
-   console gets there with two row buffers and no stored picture.
+   or else none. Each is drawn in the form with exactly its two sides' strokes, so no stroke
+   dangles.
+8. A row is either drawn whole and in its place, or is blank, cursor included, and in the report.
+   The console gets there with two row buffers and no stored picture.
 9. Every write that was accepted lands, in order of time, and never before its time.
 10. A font's memory stays in proportion to what's drawn.
 11. A sheet never takes a word that begins with `//` for a stroke.
@@ -25,9 +26,10 @@
 ## Other rules that a user would notice
 
 ### Fonts and sheets
-- A letter is one Unicode code point, with no normalizing: `ñ` and `n` with a combining tilde differ.
-- The space may have forms even if the font doesn't draw it, so a stroke can run on through unwritten
-  cells.
+- A letter is one Unicode code point, with no normalizing: `ñ` and `n` with a combining tilde
+  differ.
+- The space may have forms even if the font doesn't draw it, so a stroke can run on through
+  unwritten cells.
 - A sheet can't draw the letter `␣` itself, since that names the space. `Font.new` can.
 - A stroke may be listed and never used, and a form may be one that no row can reach.
 - A stroke's name is taken as it's written, so `␣` there isn't a space. In `Font.new` it may be any
@@ -56,15 +58,16 @@
 ### Timing
 - The scroll, the cursor and the plain span are read at the writer's first pause in the blank lines,
   or at their end if it doesn't pause. A later change shows in the next frame.
-- Letters and links are read as their row is fetched, so a row that's being written can show some old
-  letters and some new. It's shaped as it was read.
+- Letters and links are read as their row is fetched, so a row that's being written can show some
+  old letters and some new. It's shaped as it was read.
 - Scrolling, the cursor or the span may make a row late that was on time. The report shows that.
-- A row past the end of the links is reported late if the fetch unit was too far behind to know that,
-  though the row would have been blank anyway.
+- A row past the end of the links is reported late if the fetch unit was too far behind to know
+  that, though the row would have been blank anyway.
 - In a late row's report, a shape counts as shaped without waiting for the stroke on its right. The
   cycle for the stroke on its left doesn't wait for another letter.
 - If letters just before the span could still be part of a join, the shaper waits for the span's
-  first cell and spends their "one more" cycle on it, as at the cursor. That cell then takes its own.
+  first cell and spends their "one more" cycle on it, as at the cursor. That cell then takes its
+  own.
 
 ### Calls
 - A screen that's too large for the machine isn't refused. The largest needs 69 GB.
